@@ -1,0 +1,40 @@
+// Positions in a box of blocks. Layers count downward, so a smaller layer is higher.
+
+pub data Cell { x: Int, y: Int, layer: Int }
+
+Cell is Shown {
+  fn text(self) -> LogLine { "x {@x}, y {@y}, layer {@layer}" }
+}
+
+pub type Extent = Int where 1 <= it <= 4_000_000
+
+// A box whose cells count from 0 along each axis.
+pub data Grid { width: Extent, length: Extent, layers: Extent }
+
+pub fn Grid.column_count(self) -> Size { @width * @length }
+
+pub fn Grid.cell_count(self) -> Size { @column_count() * @layers }
+
+pub fn Grid.has(self, cell: Cell) -> Bool {
+  0 <= cell.x < @width and 0 <= cell.y < @length and 0 <= cell.layer < @layers
+}
+
+// A cell's place in a list that has an item for each. A higher cell always comes earlier.
+pub fn Grid.index(self, cell: Cell) -> Int {
+  require @has(cell)
+
+  cell.layer * @column_count() + cell.y * @width + cell.x
+}
+
+pub fn Grid.cell(self, index: Int) -> Cell {
+  require 0 <= index < @cell_count()
+
+  column = index % @column_count()
+  Cell { x: column % @width, y: column / @width, layer: index / @column_count() }
+}
+
+test "each cell has its own index, from the top down" {
+  grid = Grid { width: 3, length: 2, layers: 4 }
+  index = each(0..24)
+  expect grid.index(grid.cell(index)) == index and grid.cell(index).layer == index / 6
+}

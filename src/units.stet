@@ -1,0 +1,22 @@
+// The quantities that a plan is made of. They are exact, so a total never depends on the order in
+// which it was added up. Their ranges are far beyond any mine's, and only keep arithmetic in range.
+
+// Whole kilograms, which make tonnes with three decimal places.
+pub type Kilograms = Int
+
+pub const kilograms_per_tonne = 1000
+
+// The most that one block, one year or a whole deposit may weigh.
+pub const max_tonnes = 1_000_000_000_000
+
+// The share of a rock's weight that is P2O5, in parts per million.
+pub type Grade = Int where 0 <= it <= 1_000_000
+
+pub const grade_per_percent = 10_000
+
+// Rounds to whole tonnes, for a person to read.
+pub fn tonnes_text(mass: Kilograms) -> Text {
+  ((mass + kilograms_per_tonne / 2) / kilograms_per_tonne).with_commas()
+}
+
+expect tonnes_text(1_234_499) == "1,234" and tonnes_text(1_234_500) == "1,235"

@@ -1,0 +1,9 @@
+#!/bin/sh
+# Tries the built program, $PROGRAM, in an empty folder.
+set -eu
+
+"$PROGRAM" --help | grep -q usage
+
+code=0
+"$PROGRAM" missing.csv 2> err || code=$?
+[ "$code" = 2 ]
