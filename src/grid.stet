@@ -6,6 +6,17 @@ Cell is Shown {
   fn text(self) -> LogLine { "x {@x}, y {@y}, layer {@layer}" }
 }
 
+// The way from a cell to one that is `rise` layers higher.
+pub data Offset { dx: Int, dy: Int, rise: Int }
+
+pub fn Cell.above(self, offset: Offset) -> Cell {
+  Cell { x: @x + offset.dx, y: @y + offset.dy, layer: @layer - offset.rise }
+}
+
+pub fn Cell.below(self, offset: Offset) -> Cell {
+  Cell { x: @x - offset.dx, y: @y - offset.dy, layer: @layer + offset.rise }
+}
+
 pub type Extent = Int where 1 <= it <= 4_000_000
 
 // A box whose cells count from 0 along each axis.

@@ -1,0 +1,75 @@
+// The slope rule: a block lies under every higher block whose center it sees at the wall's angle,
+// or more steeply. Those blocks fill an upturned cone, and all have to be dug first.
+import ./grid { Cell, Grid, Offset }
+
+type Hundredths = Decimal(2)
+pub type Degrees = Hundredths where 0 < it <= 90, "must be above 0 and at most 90"
+pub type Meters = Hundredths where 0 < it <= 1000
+
+pub data BlockSize { width: Meters, length: Meters, height: Meters }
+
+// The angle is kept as the square of its sine, in parts of this. The rule then needs only whole
+// numbers, so the cone is an exact one, and what's above a block's cover is above the block too.
+const sine_scale = 1_000_000_000_000
+
+type SineSquared = Int where 0 <= it <= sine_scale
+
+pub type Slope { block: BlockSize, sine_squared: SineSquared }
+
+pub fn Slope.new(angle: Degrees, block: BlockSize) -> Slope {
+  sine = F64(angle).to_radians().sin()
+
+  // Rounding down widens the cone, so a block that's exactly on the wall's line counts as above.
+  sine_squared = (sine * sine * F64(sine_scale)).floor().to_int() else panic("a sine is at most 1")
+  Slope { block, sine_squared }
+}
+
+fn squared_distance(blocks: Int, size: Meters) -> i128 {
+  centimeters = i128(blocks) * size.units
+  centimeters * centimeters
+}
+
+fn Slope.is_in_cone(self, offset: Offset) -> Bool {
+  across = squared_distance(offset.dx, @block.width) + squared_distance(offset.dy, @block.length)
+  up = squared_distance(offset.rise, @block.height)
+  offset.rise > 0 and across * @sine_squared <= up * (sine_scale - @sine_squared)
+}
+
+// For each column that a cone can reach in this grid, the offset to the cone's lowest cell there.
+// They are in order of their rise.
+pub fn Slope.cone_floor(self, grid: Grid) -> List<Offset> {
+  var floor = List<Offset>()
+  for dy in 1 - grid.length..grid.length {
+    for dx in 1 - grid.width..grid.width {
+      if @lowest_in_column(dx, dy, grid.layers) is some(offset) { floor.push(offset) }
+    }
+  }
+
+  floor.sorted_by(offset => offset.rise)
+}
+
+fn Slope.lowest_in_column(self, dx: Int, dy: Int, layers: Int) -> Offset? {
+  for rise in 1..layers {
+    if @is_in_cone(Offset { dx, dy, rise }) { return Offset { dx, dy, rise } }
+  }
+
+  none
+}
+
+// The few offsets from which the whole cone follows, by taking one after another. They are in
+// order of their rise.
+pub fn Slope.steps(self, grid: Grid) -> List<Offset> {
+  var steps = List<Offset>()
+  for offset in @cone_floor(grid) {
+    if not steps.any(step => @leads_toward(step, offset)) { steps.push(offset) }
+  }
+
+  steps
+}
+
+// Whether `goal` is still in the cone after `step`. A step that overshoots doesn't count, since at
+// the grid's edge it would lead through a cell that isn't there.
+fn Slope.leads_toward(self, step: Offset, goal: Offset) -> Bool {
+  rest = Offset { dx: goal.dx - step.dx, dy: goal.dy - step.dy, rise: goal.rise - step.rise }
+  step.dx * rest.dx >= 0 and step.dy * rest.dy >= 0 and @is_in_cone(rest)
+}
