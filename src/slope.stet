@@ -1,8 +1,8 @@
 // The slope rule: a block lies under every higher block whose center it sees at the wall's angle,
 // or more steeply. Those blocks fill an upturned cone, and all have to be dug first.
 import ./grid { Cell, Grid, Offset }
+import ./units { Hundredths }
 
-type Hundredths = Decimal(2)
 pub type Degrees = Hundredths where 0 < it <= 90, "must be above 0 and at most 90"
 pub type Meters = Hundredths where 0 < it <= 1000
 

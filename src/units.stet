@@ -14,6 +14,11 @@ pub type Grade = Int where 0 <= it <= 1_000_000
 
 pub const grade_per_percent = 10_000
 
+// Hundredths of whatever currency the prices are in.
+pub type Cents = Int
+
+pub type Hundredths = Decimal(2)
+
 // Rounds to whole tonnes, for a person to read.
 pub fn tonnes_text(mass: Kilograms) -> Text {
   ((mass + kilograms_per_tonne / 2) / kilograms_per_tonne).with_commas()
