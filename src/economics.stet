@@ -16,7 +16,7 @@ pub data Economics {
 // `value` is what digging the block earns, and is negative if it costs money.
 pub data Appraisal { is_ore: Bool, value: Cents }
 
-pub type TooValuable {}
+pub data TooValuable {}
 
 TooValuable is Shown {
   fn text(self) -> LogLine {

@@ -1,0 +1,127 @@
+// The ground as the planner sees it: each block's value, what lies above it, and what may not be
+// touched. Lists that have an item for each block are all indexed by `Grid.index`.
+import ./area { Area }
+import ./deposit { Deposit }
+import ./economics { Economics, TooValuable, max_cents }
+import ./grid { Cell, Grid, Offset }
+import ./slope { Slope }
+import ./units { Cents, Grade, Kilograms }
+
+// :outside is the ground just beyond the block model, of which nothing is known.
+pub type Kind = air | waste | ore | outside
+
+pub data Block { kind: Kind, mass: Kilograms = 0, grade: Grade = 0, value: Cents = 0 }
+
+pub fn Block.ore_mass(self) -> Kilograms {
+  if @kind is :ore { @mass } else { 0 }
+}
+
+// What is taken to lie beyond the block model's sides.
+pub type Edges = solid | open
+
+// The grid is the block model's, with a border of one column all around. A cone that leaves the
+// model has to cross the border, so the slope rule alone keeps the pit's walls inside.
+pub type Mine {
+  pub readonly grid: Grid,
+  pub readonly origin: Cell,
+  pub readonly blocks: List<Block>,
+  pub readonly slope: Slope,
+  pub readonly protected: List<Area>,
+  steps: List<Offset>,
+} where blocks.size == grid.cell_count()
+
+pub type AreaOffGrid { area: Area }
+
+AreaOffGrid is Shown {
+  fn text(self) -> Text { "the protected area {@area} covers none of the blocks" }
+}
+
+pub fn Mine.new(
+  deposit: Deposit,
+  economics: Economics,
+  slope: Slope,
+  protected: [Area],
+  edges: Edges,
+) -> Mine {
+  // Such an area is most likely in the wrong units, and the ground that was meant has no
+  // protection.
+  if protected.first_where(area => not overlaps(area, deposit)) is some(area) {
+    fail AreaOffGrid { area }
+  }
+
+  grid = Grid { ..deposit.grid, width: deposit.grid.width + 2, length: deposit.grid.length + 2 }
+  origin = Cell { ..deposit.origin, x: deposit.origin.x - 1, y: deposit.origin.y - 1 }
+  var blocks = List<Block>(), turnover = 0
+  for index in 0..grid.cell_count() {
+    block = block_at(grid.cell(index), deposit, economics, edges)
+    turnover += block.value.abs()
+    if turnover > max_cents { fail TooValuable {} }
+    blocks.push(block)
+  }
+
+  Mine { grid, origin, blocks, slope, protected, steps: slope.steps(grid) }
+}
+
+fn overlaps(area: Area, deposit: Deposit) -> Bool {
+  area.xs.first < deposit.origin.x + deposit.grid.width
+    and deposit.origin.x <= area.xs.last
+    and area.ys.first < deposit.origin.y + deposit.grid.length
+    and deposit.origin.y <= area.ys.last
+}
+
+// The border has ground wherever the model's nearest column has.
+fn block_at(cell: Cell, deposit: Deposit, economics: Economics, edges: Edges) -> Block {
+  own = Cell { ..cell, x: cell.x - 1, y: cell.y - 1 }
+  nearest = Cell {
+    ..cell,
+    x: own.x.clamp(0, deposit.grid.width - 1),
+    y: own.y.clamp(0, deposit.grid.length - 1),
+  }
+
+  rock = deposit.rocks[deposit.grid.index(nearest)]
+  if rock.mass == 0 { return Block { kind: :air } }
+  if own != nearest {
+    return Block { kind: if edges is :solid { :outside } else { :air } }
+  }
+
+  appraisal = economics.appraise(rock)
+  kind: Kind = if appraisal.is_ore { :ore } else { :waste }
+  Block { kind, mass: rock.mass, grade: rock.grade, value: appraisal.value }
+}
+
+// The cell in the block model's own coordinates.
+pub fn Mine.name_of(self, cell: Cell) -> Cell {
+  Cell { x: cell.x + @origin.x, y: cell.y + @origin.y, layer: cell.layer + @origin.layer }
+}
+
+pub fn Mine.is_protected(self, cell: Cell) -> Bool {
+  name = @name_of(cell)
+  @blocks[@grid.index(cell)].mass > 0 and @protected.any(area => area.covers(name.x, name.y))
+}
+
+// Whether the block itself may never be dug.
+pub fn Mine.is_untouchable(self, cell: Cell) -> Bool {
+  @blocks[@grid.index(cell)].kind is :outside or @is_protected(cell)
+}
+
+// Visits the blocks that are one of the slope's steps above this one. Together with those above
+// them, and so on, they are all that the slope rule puts above it.
+pub fn Mine.each_above(self, block: Int, visit: fn(Int)) {
+  cell = @grid.cell(block)
+  for step in @steps {
+    if step.rise > cell.layer { break }
+    if @grid.has(cell.above(step)) { visit(@grid.index(cell.above(step))) }
+  }
+}
+
+// Flags the cells that pass `test`, and all that can't be dug without one of those.
+pub fn Mine.depending_on(self, test: fn(Cell) -> Bool) -> List<Bool> {
+  var flags = List<Bool>()
+  for block in 0..@blocks.size {
+    var depends = test(@grid.cell(block))
+    @each_above(block, above => if flags[above] { depends = true })
+    flags.push(depends)
+  }
+
+  flags
+}
