@@ -27,7 +27,7 @@ pub type Mine {
   pub readonly blocks: List<Block>,
   pub readonly slope: Slope,
   pub readonly protected: List<Area>,
-  steps: List<Offset>,
+  pub readonly steps: List<Offset>,
 } where blocks.size == grid.cell_count()
 
 pub type AreaOffGrid { area: Area }
