@@ -24,12 +24,23 @@ pub fn Slope.new(angle: Degrees, block: BlockSize) -> Slope {
   Slope { block, sine_squared }
 }
 
+// The rule itself, for claims: a rise over a run is at least the tangent of the wall's angle.
+pub spec fn Slope.reaches(self, dx: Int, dy: Int, rise: Int) -> Bool {
+  east = dx * @block.width.units
+  north = dy * @block.length.units
+  up = rise * @block.height.units
+  rise > 0
+    and (east * east + north * north) * @sine_squared <= up * up * (sine_scale - @sine_squared)
+}
+
 fn squared_distance(blocks: Int, size: Meters) -> i128 {
   centimeters = i128(blocks) * size.units
   centimeters * centimeters
 }
 
-fn Slope.is_in_cone(self, offset: Offset) -> Bool {
+pub fn Slope.is_in_cone(self, offset: Offset) -> Bool {
+  claim result == @reaches(offset.dx, offset.dy, offset.rise)
+
   across = squared_distance(offset.dx, @block.width) + squared_distance(offset.dy, @block.length)
   up = squared_distance(offset.rise, @block.height)
   offset.rise > 0 and across * @sine_squared <= up * (sine_scale - @sine_squared)

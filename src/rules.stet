@@ -1,0 +1,51 @@
+// The spec's rules, in the terms that claims use. None of this is run.
+import ./mine { Mine }
+
+// Whether the slope rule puts `upper` above `lower`.
+pub spec fn lies_above(mine: Mine, upper: Int, lower: Int) -> Bool {
+  require 0 <= upper < mine.blocks.size, 0 <= lower < mine.blocks.size
+
+  high = mine.grid.cell(upper)
+  low = mine.grid.cell(lower)
+  mine.slope.reaches(high.x - low.x, high.y - low.y, low.layer - high.layer)
+}
+
+// Whether this is ground under a protected area, or beyond the block model's edge.
+pub spec fn is_off_limits(mine: Mine, block: Int) -> Bool {
+  require 0 <= block < mine.blocks.size
+
+  x = mine.origin.x + mine.grid.cell(block).x
+  y = mine.origin.y + mine.grid.cell(block).y
+  is_under_area = any area in mine.protected {
+    area.xs.first <= x <= area.xs.last and area.ys.first <= y <= area.ys.last
+  }
+
+  mine.blocks[block].kind is :outside or (mine.blocks[block].mass > 0 and is_under_area)
+}
+
+// A pit has a flag for each block. It has all that lies above its blocks, and nothing off limits.
+pub spec fn is_allowed_pit(mine: Mine, pit: [Bool]) -> Bool {
+  pit.size == mine.blocks.size
+    and (every block in 0..pit.size { not (pit[block] and is_off_limits(mine, block)) })
+    and every lower in 0..pit.size {
+      every upper in 0..pit.size {
+        if pit[lower] and lies_above(mine, upper, lower) { pit[upper] }
+      }
+    }
+}
+
+// The sum of the amounts whose blocks are in the pit.
+pub spec fn total_in(pit: [Bool], amounts: [Int]) -> Int {
+  range_list(0, min(pit.size, amounts.size))
+    .sum(block => if pit[block] { amounts[block] } else { 0 })
+}
+
+pub spec fn profit(mine: Mine, pit: [Bool]) -> Int {
+  total_in(pit, mine.blocks.map(block => block.value))
+}
+
+pub spec fn is_unbeaten(mine: Mine, pit: [Bool]) -> Bool {
+  every other: List<Bool> {
+    if is_allowed_pit(mine, other) { profit(mine, other) <= profit(mine, pit) }
+  }
+}
