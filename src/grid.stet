@@ -30,12 +30,17 @@ pub fn Grid.has(self, cell: Cell) -> Bool {
   0 <= cell.x < @width and 0 <= cell.y < @length and 0 <= cell.layer < @layers
 }
 
+// The index of the cell at the top of this one's column.
+pub fn Grid.column(self, cell: Cell) -> Int { cell.y * @width + cell.x }
+
 // A cell's place in a list that has an item for each. A higher cell always comes earlier.
 pub fn Grid.index(self, cell: Cell) -> Int {
   require @has(cell)
 
-  cell.layer * @column_count() + cell.y * @width + cell.x
+  @index_in(@column(cell), cell.layer)
 }
+
+pub fn Grid.index_in(self, column: Int, layer: Int) -> Int { layer * @column_count() + column }
 
 pub fn Grid.cell(self, index: Int) -> Cell {
   require 0 <= index < @cell_count()

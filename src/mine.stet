@@ -16,6 +16,8 @@ pub fn Block.ore_mass(self) -> Kilograms {
   if @kind is :ore { @mass } else { 0 }
 }
 
+pub fn Block.waste_mass(self) -> Kilograms { @mass - @ore_mass() }
+
 // What is taken to lie beyond the block model's sides.
 pub type Edges = solid | open
 
@@ -27,6 +29,7 @@ pub type Mine {
   pub readonly blocks: List<Block>,
   pub readonly slope: Slope,
   pub readonly protected: List<Area>,
+  pub readonly cone_floor: List<Offset>,
   pub readonly steps: List<Offset>,
 } where blocks.size == grid.cell_count()
 
@@ -59,7 +62,8 @@ pub fn Mine.new(
     blocks.push(block)
   }
 
-  Mine { grid, origin, blocks, slope, protected, steps: slope.steps(grid) }
+  cone_floor = slope.cone_floor(grid)
+  Mine { grid, origin, blocks, slope, protected, cone_floor, steps: slope.steps(cone_floor) }
 }
 
 fn overlaps(area: Area, deposit: Deposit) -> Bool {

@@ -69,9 +69,9 @@ fn Slope.lowest_in_column(self, dx: Int, dy: Int, layers: Int) -> Offset? {
 
 // The few offsets from which the whole cone follows, by taking one after another. They are in
 // order of their rise.
-pub fn Slope.steps(self, grid: Grid) -> List<Offset> {
+pub fn Slope.steps(self, cone_floor: [Offset]) -> List<Offset> {
   var steps = List<Offset>()
-  for offset in @cone_floor(grid) {
+  for offset in cone_floor {
     if not steps.any(step => @leads_toward(step, offset)) { steps.push(offset) }
   }
 

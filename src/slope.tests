@@ -7,6 +7,11 @@ fn layer_size(slope: Slope, rise: Int) -> Int {
   slope.cone_floor(large_grid).count(offset => offset.rise <= rise)
 }
 
+fn steps_at(angle: Degrees) -> List<Offset> {
+  slope = Slope(angle, cube)
+  slope.steps(slope.cone_floor(large_grid))
+}
+
 test "at 45 degrees a cube lies under 5 blocks, then 13, then 29" {
   expect [1, 2, 3].map(rise => layer_size(Slope(45, cube), rise)) == [5, 13, 29]
 }
@@ -16,12 +21,10 @@ test "a wall that's a little steeper leaves the neighbors standing" {
 }
 
 test "a vertical wall needs only the block straight above" {
-  expect Slope(90, cube).steps(large_grid) == [Offset { dx: 0, dy: 0, rise: 1 }]
+  expect steps_at(90) == [Offset { dx: 0, dy: 0, rise: 1 }]
 }
 
-test "a cone of nine layers follows from 25 steps" {
-  expect Slope(45, cube).steps(large_grid).size == 25
-}
+test "a cone of nine layers follows from 25 steps" { expect steps_at(45).size == 25 }
 
 test "the largest blocks and grids stay in range" {
   huge = BlockSize { width: 1000, length: 1000, height: 1000 }
@@ -50,7 +53,7 @@ test "the steps reach exactly the cone, from the middle or the edge of a grid" {
   slope = Slope(each(20, 33.5, 45, 60, 75), BlockSize { ..cube, length: each(7, 10, 25) })
   grid = Grid { width: 9, length: each(1, 6), layers: 8 }
   start = Cell { x: each(0, 4), y: 0, layer: 7 }
-  steps = slope.steps(grid)
+  steps = slope.steps(slope.cone_floor(grid))
 
   var reached = Set.of([start])
   for index in reverse 0..grid.cell_count() {

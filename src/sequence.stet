@@ -1,0 +1,141 @@
+// Puts the pit's blocks in an order that reaches ore after little waste.
+//
+// Each column's target is its highest ore that's still in the ground. A target's cut is the block
+// and all that's left above it. We keep taking the cut with the smallest share of waste. A cut
+// makes those beside it cheaper, so in a flat bed the pit grows from one opening, as a strip mine
+// does.
+import ./grid { Cell }
+import ./min_tree { MinTree }
+import ./mine { Block, Mine }
+import ./units { Grade, Kilograms }
+
+data Load { ore: Kilograms = 0, waste: Kilograms = 0 }
+
+fn Load.of(block: Block) -> Load { Load { ore: block.ore_mass(), waste: block.waste_mass() } }
+
+fn Load.plus(self, other: Load) -> Load {
+  Load { ore: @ore + other.ore, waste: @waste + other.waste }
+}
+
+fn Load.minus(self, other: Load) -> Load {
+  Load { ore: @ore - other.ore, waste: @waste - other.waste }
+}
+
+data Target { layer: Int, grade: Grade, cut: Load }
+
+const million = 1_000_000
+
+// The lowest goes first. Between cuts with the same share of waste, that's the richer ore.
+fn Target.priority(self) -> Int {
+  waste_share = (F64(@cut.waste) / F64(@cut.waste + @cut.ore) * F64(million)).to_int(0, million)
+    else panic("a cut has its target's ore")
+  waste_share * (million + 1) + (million - @grade)
+}
+
+data Column { floor: Int = 0, target: Target? = none }  // `floor` is the next layer to be dug.
+
+type Excavation {
+  columns: List<Column>,
+  priorities: MinTree,  // This has a slot for each column.
+
+  // For each cell, all that was above it in its column at the start. It has an extra layer below.
+  overhead: List<Load>,
+}
+
+// Each block comes after all those above it. Air is included, since cones pass through it.
+pub fn digging_order(mine: Mine, pit: [Bool]) -> List<Int> {
+  var excavation = Excavation(mine), order = List<Int>()
+  for column in 0..mine.grid.column_count() { excavation.choose_target(mine, pit, column) }
+
+  while excavation.priorities.least() is some(column) {
+    target = excavation.columns[column].target else panic("only a target has a priority")
+    cut = excavation.blocks_of_cut(mine, Cell { ..mine.grid.cell(column), layer: target.layer })
+    for block in cut { excavation.dig(mine, pit, block) }
+    order.append(cut)
+  }
+
+  order
+}
+
+fn Excavation.new(mine: Mine) -> Excavation {
+  column_count = mine.grid.column_count()
+  var overhead = List.filled(column_count, Load {})
+  for index, block in mine.blocks { overhead.push(overhead[index].plus(Load.of(block))) }
+  Excavation {
+    columns: List.filled(column_count, Column {}),
+    priorities: MinTree(column_count),
+    overhead,
+  }
+}
+
+// Visits the lowest cell of the cut in each column where some of the cut is left.
+fn Excavation.each_column_of_cut(self, mine: Mine, target: Cell, visit: fn(Int, Int)) {
+  for offset in mine.cone_floor {
+    if offset.rise > target.layer { break }
+    lowest = target.above(offset)
+    if not mine.grid.has(lowest) { continue }
+    column = mine.grid.column(lowest)
+    if @columns[column].floor <= lowest.layer { visit(column, lowest.layer) }
+  }
+}
+
+// These are listed from the top down.
+fn Excavation.blocks_of_cut(self, mine: Mine, target: Cell) -> List<Int> {
+  var blocks: List<Int> = [mine.grid.index(target)]
+  @each_column_of_cut(mine, target, (column, lowest) => {
+    for layer in @columns[column].floor..=lowest { blocks.push(mine.grid.index_in(column, layer)) }
+  })
+
+  blocks.sorted()
+}
+
+fn Excavation.load_of_cut(self, mine: Mine, target: Cell) -> Load {
+  var load = Load.of(mine.blocks[mine.grid.index(target)])
+  @each_column_of_cut(mine, target, (column, lowest) => {
+    dug = @overhead[mine.grid.index_in(column, @columns[column].floor)]
+    load = load.plus(@overhead[mine.grid.index_in(column, lowest + 1)].minus(dug))
+  })
+
+  load
+}
+
+fn Excavation.choose_target(edit self, mine: Mine, pit: [Bool], column: Int) {
+  for layer in @columns[column].floor..mine.grid.layers {
+    block = mine.grid.index_in(column, layer)
+    if not pit[block] { break }
+    if mine.blocks[block].kind is not :ore { continue }
+    cut = @load_of_cut(mine, mine.grid.cell(block))
+    @set_target(column, Target { layer, grade: mine.blocks[block].grade, cut })
+    return
+  }
+
+  @columns[column].target = none
+  @priorities.clear(column)
+}
+
+fn Excavation.set_target(edit self, column: Int, target: Target) {
+  @columns[column].target = target
+  @priorities.set(column, target.priority())
+}
+
+fn Excavation.dig(edit self, mine: Mine, pit: [Bool], block: Int) {
+  cell = mine.grid.cell(block)
+  column = mine.grid.column(cell)
+  @columns[column].floor += 1
+  if mine.blocks[block].mass == 0 { return }
+
+  @lighten_cuts_below(mine, cell, Load.of(mine.blocks[block]))
+  if @columns[column].target?.layer == cell.layer { @choose_target(mine, pit, column) }
+}
+
+fn Excavation.lighten_cuts_below(edit self, mine: Mine, cell: Cell, load: Load) {
+  for offset in mine.cone_floor {
+    highest = cell.below(offset)
+    if highest.layer >= mine.grid.layers { break }
+    if not mine.grid.has(highest) { continue }
+    column = mine.grid.column(highest)
+    if @columns[column].target is some(target) and target.layer >= highest.layer {
+      @set_target(column, Target { ..target, cut: target.cut.minus(load) })
+    }
+  }
+}
