@@ -118,6 +118,14 @@ pub fn Mine.each_above(self, block: Int, visit: fn(Int)) {
   }
 }
 
+pub fn Mine.each_below(self, block: Int, visit: fn(Int)) {
+  cell = @grid.cell(block)
+  for step in @steps {
+    if cell.layer + step.rise >= @grid.layers { break }
+    if @grid.has(cell.below(step)) { visit(@grid.index(cell.below(step))) }
+  }
+}
+
 // Flags the cells that pass `test`, and all that can't be dug without one of those.
 pub fn Mine.depending_on(self, test: fn(Cell) -> Bool) -> List<Bool> {
   var flags = List<Bool>()

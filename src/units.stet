@@ -9,6 +9,8 @@ pub const kilograms_per_tonne = 1000
 // The most that one block, one year or a whole deposit may weigh.
 pub const max_tonnes = 1_000_000_000_000
 
+pub type Tonnes = Int where 0 <= it <= max_tonnes
+
 // The share of a rock's weight that is P2O5, in parts per million.
 pub type Grade = Int where 0 <= it <= 1_000_000
 
@@ -25,3 +27,11 @@ pub fn tonnes_text(mass: Kilograms) -> Text {
 }
 
 expect tonnes_text(1_234_499) == "1,234" and tonnes_text(1_234_500) == "1,235"
+
+pub fn exact_tonnes_text(mass: Kilograms) -> Text {
+  Thousandths.units(mass).text().without_trailing_zeros()
+}
+
+type Thousandths = Decimal(3)
+
+expect exact_tonnes_text(1_200_000) == "1200" and exact_tonnes_text(1_250) == "1.25"

@@ -1,0 +1,101 @@
+// Divides the pit into years. Each year takes uncovered ore while the plant has room, and spends
+// the rest of its digging on the next waste in the order, so that later years find their ore open.
+import ./capacities { Capacities }
+import ./grid { Cell }
+import ./min_tree { MinTree }
+import ./mine { Mine }
+import ./units { Kilograms }
+
+// The year of a block that stays in the ground.
+pub const not_dug = 0
+
+// A block is dug whole, so one that outweighs a year's capacity stops the mine.
+pub data BlockTooHeavy { name: Cell, mass: Kilograms, limit: Limit, year: Int }
+
+pub type Limit = digging | plant
+
+BlockTooHeavy is Shown {
+  fn text(self) -> Text {
+    "the pit can't be finished: the block at {@name} weighs {units.exact_tonnes_text(@mass)} t, "
+      + "which is more than the {@limit.name} capacity from year {@year} on"
+  }
+}
+
+// The blocks that nothing covers any more. Each tree holds their weights, by their turns.
+type Uncovered {
+  turns: List<Int?>,        // For each block of the pit, its place in the order.
+  cover_counts: List<Int>,  // For each turn, how many of the blocks a step above are left.
+  ore: MinTree,
+  waste: MinTree,
+}
+
+fn Uncovered.new(mine: Mine, order: [Int]) -> Uncovered {
+  var uncovered = Uncovered {
+    turns: List.filled_by(mine.blocks.size, _ => none),
+    cover_counts: List.filled(order.size, 0),
+    ore: MinTree(order.size),
+    waste: MinTree(order.size),
+  }
+
+  for turn, block in order {
+    uncovered.turns[block] = turn
+    mine.each_above(block, _ => uncovered.cover_counts[turn] += 1)
+    if uncovered.cover_counts[turn] == 0 { uncovered.add(mine, block, turn) }
+  }
+
+  uncovered
+}
+
+fn Uncovered.add(edit self, mine: Mine, block: Int, turn: Int) {
+  edit tree = if mine.blocks[block].kind is :ore { @ore } else { @waste }
+  tree.set(turn, mine.blocks[block].mass)
+}
+
+fn Uncovered.dig(edit self, mine: Mine, block: Int, turn: Int) {
+  @ore.clear(turn)
+  @waste.clear(turn)
+  mine.each_below(block, below => if @turns[below] is some(later) {
+    @cover_counts[later] -= 1
+    if @cover_counts[later] == 0 { @add(mine, below, later) }
+  })
+}
+
+fn Uncovered.next_turn(self, digging_room: Kilograms, plant_room: Kilograms) -> Int? {
+  @ore.first_at_most(min(digging_room, plant_room)) else @waste.first_at_most(digging_room)
+}
+
+// Returns each block's year. `order` has the pit's blocks, each after all those above it.
+pub fn earliest_years(mine: Mine, order: [Int], capacities: Capacities) -> List<Int> {
+  var years = List.filled(mine.blocks.size, not_dug), uncovered = Uncovered(mine, order)
+  var year = 0, blocks_left = order.size
+  while blocks_left > 0 {
+    year += 1
+    left_at_start = blocks_left
+    var digging_room = capacities.digging_in(year), plant_room = capacities.plant_in(year)
+    while uncovered.next_turn(digging_room, plant_room) is some(turn) {
+      block = order[turn]
+      uncovered.dig(mine, block, turn)
+      years[block] = year
+      blocks_left -= 1
+      digging_room -= mine.blocks[block].mass
+      plant_room -= mine.blocks[block].ore_mass()
+    }
+
+    if blocks_left == left_at_start and year >= capacities.steady_year() {
+      stuck = order.first_where(block => years[block] == not_dug) else panic("some blocks are left")
+      fail too_heavy(mine, stuck, capacities)
+    }
+  }
+
+  years
+}
+
+fn too_heavy(mine: Mine, block: Int, capacities: Capacities) -> BlockTooHeavy {
+  name = mine.name_of(mine.grid.cell(block))
+  mass = mine.blocks[block].mass
+  if mass > capacities.digging_in(capacities.steady_year()) {
+    BlockTooHeavy { name, mass, limit: :digging, year: capacities.digging.size }
+  } else {
+    BlockTooHeavy { name, mass, limit: :plant, year: capacities.plant.size }
+  }
+}

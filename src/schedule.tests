@@ -1,0 +1,54 @@
+import ./pit
+import ./sequence
+import ./worlds { World, section }
+
+// The tonnes of ore and of waste in each year.
+fn yearly_tonnes(world: World, capacities: Capacities) -> List<(Int, Int)> {
+  mine = world.mine()
+  years = earliest_years(mine, sequence.digging_order(mine, pit.find(mine)), capacities)
+  List.filled_by(years.max() else 0, earlier => {
+    rows = world.rows.filter(row => years[row.index(mine)] == earlier + 1)
+    ore = rows.filter(row => row.is_ore()).sum(row => row.tonnes)
+    (ore, rows.sum(row => row.tonnes) - ore)
+  })
+}
+
+fn flat_bed() -> World { section(["........", ".999999."]) }
+
+test "a flat bed feeds the plant from the first year" {
+  expect yearly_tonnes(flat_bed(), Capacities { digging: [60, 40], plant: [20] })
+    == [(20, 40), (20, 20), (20, 20)]
+}
+
+test "spare digging strips ahead, for years that have none to spare" {
+  expect yearly_tonnes(flat_bed(), Capacities { digging: [100, 20], plant: [20] })
+    == [(20, 80), (20, 0), (20, 0)]
+}
+
+test "the mine strips while the plant is being built" {
+  expect yearly_tonnes(flat_bed(), Capacities { digging: [40], plant: [0, 0, 30] })
+    == [(0, 40), (0, 40), (30, 0), (30, 0)]
+}
+
+test "a lighter block fills the room that the next one can't" {
+  var world = section(["987"])
+  world.rows[2].tonnes = 5
+  expect yearly_tonnes(world, Capacities { digging: [99], plant: [15] }) == [(15, 0), (10, 0)]
+}
+
+test "an empty pit takes no years" {
+  expect yearly_tonnes(section(["..."]), Capacities { digging: [0], plant: [0] }).is_empty()
+}
+
+test "a block that no later year can take is named" {
+  expect yearly_tonnes(flat_bed(), Capacities {
+    digging: [30, 9],
+    plant: [20],
+  }) fails BlockTooHeavy { name: Cell { x: 2, y: 1, layer: 2 }, limit: :digging, year: 2, .. }
+
+  expect yearly_tonnes(flat_bed(), Capacities { digging: [30], plant: [9] }) fails BlockTooHeavy {
+    limit: :plant,
+    year: 1,
+    ..,
+  }
+}
