@@ -99,3 +99,43 @@ fn too_heavy(mine: Mine, block: Int, capacities: Capacities) -> BlockTooHeavy {
     BlockTooHeavy { name, mass, limit: :plant, year: capacities.plant.size }
   }
 }
+
+// Moves each block of waste to the latest year that has room for it and delays nothing below it.
+// The plant gets the same ore, and stripping isn't paid for years before it's needed.
+pub fn postpone_waste(mine: Mine, order: [Int], capacities: Capacities, edit years: List<Int>) {
+  last_year = years.max() else not_dug
+  var rooms = Rooms(capacities, last_year)
+  for block in order { rooms.add(years[block], -mine.blocks[block].mass) }
+
+  for block in reverse order {
+    if mine.blocks[block].kind is :ore { continue }
+    var deadline = last_year
+    mine.each_below(block, below => if years[below] != not_dug {
+      deadline = min(deadline, years[below])
+    })
+
+    mass = mine.blocks[block].mass
+    rooms.add(years[block], mass)
+    years[block] = rooms.latest_year_with(mass, deadline) else panic("its own year has room for it")
+    rooms.add(years[block], -mass)
+  }
+}
+
+// The digging capacity that's unused in each year. The tree finds the first small number, so its
+// slots run from the last year to the first, and hold each room as a negative number.
+type Rooms { by_year: List<Kilograms>, tree: MinTree }
+
+fn Rooms.new(capacities: Capacities, last_year: Int) -> Rooms {
+  var rooms = Rooms { by_year: List.filled(last_year, 0), tree: MinTree(last_year) }
+  for year in 1..=last_year { rooms.add(year, capacities.digging_in(year)) }
+  rooms
+}
+
+fn Rooms.add(edit self, year: Int, mass: Kilograms) {
+  @by_year[year - 1] += mass
+  @tree.set(@by_year.size - year, -@by_year[year - 1])
+}
+
+fn Rooms.latest_year_with(self, mass: Kilograms, deadline: Int) -> Int? {
+  @tree.first_at_most(-mass, from: @by_year.size - deadline).map(slot => @by_year.size - slot)
+}

@@ -1,11 +1,13 @@
 import ./pit
 import ./sequence
-import ./worlds { World, section }
+import ./worlds { World, random_world, section }
 
 // The tonnes of ore and of waste in each year.
 fn yearly_tonnes(world: World, capacities: Capacities) -> List<(Int, Int)> {
   mine = world.mine()
-  years = earliest_years(mine, sequence.digging_order(mine, pit.find(mine)), capacities)
+  order = sequence.digging_order(mine, pit.find(mine))
+  var years = earliest_years(mine, order, capacities)
+  postpone_waste(mine, order, capacities, edit years)
   List.filled_by(years.max() else 0, earlier => {
     rows = world.rows.filter(row => years[row.index(mine)] == earlier + 1)
     ore = rows.filter(row => row.is_ore()).sum(row => row.tonnes)
@@ -25,9 +27,14 @@ test "spare digging strips ahead, for years that have none to spare" {
     == [(20, 80), (20, 0), (20, 0)]
 }
 
+test "with digging to spare in every year, nothing is stripped early" {
+  expect yearly_tonnes(flat_bed(), Capacities { digging: [100], plant: [20] })
+    == [(20, 40), (20, 20), (20, 20)]
+}
+
 test "the mine strips while the plant is being built" {
   expect yearly_tonnes(flat_bed(), Capacities { digging: [40], plant: [0, 0, 30] })
-    == [(0, 40), (0, 40), (30, 0), (30, 0)]
+    == [(0, 20), (0, 40), (30, 10), (30, 10)]
 }
 
 test "a lighter block fills the room that the next one can't" {
@@ -50,5 +57,42 @@ test "a block that no later year can take is named" {
     limit: :plant,
     year: 1,
     ..,
+  }
+}
+
+type Capacity = Int where 4 <= it <= 60
+
+test "postponing moves only waste, and only to later years" (
+  seed: u64,
+  digging: [Capacity; 2],
+  plant: Capacity,
+) {
+  mine = random_world(seed, 7, 6, 5).mine()
+  capacities = Capacities { digging: [digging[0], digging[1]], plant: [plant] }
+  order = sequence.digging_order(mine, pit.find(mine))
+  earliest = earliest_years(mine, order, capacities)
+  var years = copy earliest
+  postpone_waste(mine, order, capacities, edit years)
+  for index, block in mine.blocks {
+    expect years[index] == earliest[index]
+      or (block.kind is not :ore and years[index] > earliest[index])
+  }
+}
+
+// Before postponing, a year that leaves the plant a block short has no room to dig another block.
+test "the plant is only short when the shovels are fully used, or in the last year" (
+  seed: u64,
+  digging: Capacity,
+  plant: Capacity,
+) {
+  heaviest_block = 4000
+  mine = random_world(seed, 7, 6, 5).mine()
+  capacities = Capacities { digging: [digging], plant: [plant] }
+  order = sequence.digging_order(mine, pit.find(mine))
+  years = earliest_years(mine, order, capacities)
+  for year in 1..(years.max() else 0) {
+    dug = order.filter(block => years[block] == year).map(block => mine.blocks[block])
+    expect dug.sum(block => block.ore_mass()) > plant * 1000 - heaviest_block
+      or dug.sum(block => block.mass) > digging * 1000 - heaviest_block
   }
 }
