@@ -7,7 +7,9 @@ Cell is Shown {
 }
 
 // The way from a cell to one that is `rise` layers higher.
-pub data Offset { dx: Int, dy: Int, rise: Int }
+pub data Offset { dx: Shift, dy: Shift, rise: Shift }
+
+pub type Shift = Int where -2 * max_extent <= it <= 2 * max_extent
 
 pub fn Cell.above(self, offset: Offset) -> Cell {
   Cell { x: @x + offset.dx, y: @y + offset.dy, layer: @layer - offset.rise }
@@ -17,10 +19,14 @@ pub fn Cell.below(self, offset: Offset) -> Cell {
   Cell { x: @x - offset.dx, y: @y - offset.dy, layer: @layer + offset.rise }
 }
 
-pub type Extent = Int where 1 <= it <= 4_000_000
+// This is more than the span of a block model's coordinates.
+const max_extent = 4_000_000
+
+pub type Extent = Int where 1 <= it <= max_extent
 
 // A box whose cells count from 0 along each axis.
 pub data Grid { width: Extent, length: Extent, layers: Extent }
+  where i128(width * length) * layers <= 1 << 48  // No list is longer.
 
 pub fn Grid.column_count(self) -> Size { @width * @length }
 
@@ -36,14 +42,38 @@ pub fn Grid.column(self, cell: Cell) -> Int { cell.y * @width + cell.x }
 // A cell's place in a list that has an item for each. A higher cell always comes earlier.
 pub fn Grid.index(self, cell: Cell) -> Int {
   require @has(cell)
+  claim 0 <= result < @cell_count() and @cell(result) == cell
 
-  @index_in(@column(cell), cell.layer)
+  column = @column(cell)
+  index = @index_in(column, cell.layer)
+  prove 0 <= column < @column_count()
+  prove column / @width == cell.y and column % @width == cell.x by {
+    divides_back(cell.y, @width, cell.x)
+  }
+
+  prove index / @column_count() == cell.layer and index % @column_count() == column by {
+    divides_back(cell.layer, @column_count(), column)
+  }
+
+  prove 0 <= index < @cell_count()
+  prove @cell(index).layer == cell.layer
+  prove @cell(index).y == cell.y
+  prove @cell(index).x == cell.x
+
+  index
+}
+
+proof fn divides_back(quotient: Int, divisor: Int, rest: Int) {
+  require quotient >= 0, 0 <= rest < divisor
+  claim (quotient * divisor + rest) / divisor == quotient
+    and (quotient * divisor + rest) % divisor == rest
 }
 
 pub fn Grid.index_in(self, column: Int, layer: Int) -> Int { layer * @column_count() + column }
 
 pub fn Grid.cell(self, index: Int) -> Cell {
   require 0 <= index < @cell_count()
+  claim @has(result) and @index_in(@column(result), result.layer) == index
 
   column = index % @column_count()
   Cell { x: column % @width, y: column / @width, layer: index / @column_count() }

@@ -32,6 +32,7 @@ pub type Mine {
   pub readonly cone_floor: List<Offset>,
   pub readonly steps: List<Offset>,
 } where blocks.size == grid.cell_count()
+  claim @slope.is_floor(@cone_floor, @grid)
 
 pub type AreaOffGrid { area: Area }
 

@@ -1,5 +1,7 @@
 // The spec's rules, in the terms that claims use. None of this is run.
-import ./mine { Mine }
+import ./capacities { Capacities }
+import ./mine { Block, Mine }
+import ./units { Tonnes }
 
 // Whether the slope rule puts `upper` above `lower`.
 pub spec fn lies_above(mine: Mine, upper: Int, lower: Int) -> Bool {
@@ -47,5 +49,54 @@ pub spec fn profit(mine: Mine, pit: [Bool]) -> Int {
 pub spec fn is_unbeaten(mine: Mine, pit: [Bool]) -> Bool {
   every other: List<Bool> {
     if is_allowed_pit(mine, other) { profit(mine, other) <= profit(mine, pit) }
+  }
+}
+
+// A schedule has each block's year, which counts from 1, or 0 if the block stays in the ground.
+pub spec fn dug_blocks(years: [Int]) -> [Bool] { years.map(year => year >= 1) }
+
+// All that lies above a block is dug in the same year or an earlier one.
+pub spec fn keeps_slope(mine: Mine, years: [Int]) -> Bool {
+  years.size == mine.blocks.size and every lower in 0..years.size {
+    every upper in 0..years.size {
+      if years[lower] >= 1 and lies_above(mine, upper, lower) { 1 <= years[upper] <= years[lower] }
+    }
+  }
+}
+
+pub spec fn spares_off_limits(mine: Mine, years: [Int]) -> Bool {
+  years.size == mine.blocks.size and every block in 0..years.size {
+    if is_off_limits(mine, block) { years[block] == 0 }
+  }
+}
+
+// What's dug in a year, of the blocks before `end`.
+pub spec fn mass_dug(blocks: [Block], years: [Int], year: Int, end: Int) -> Int {
+  require end <= blocks.size, end <= years.size
+
+  range_list(0, end).sum(block => if years[block] == year { blocks[block].mass } else { 0 })
+}
+
+pub spec fn ore_dug(blocks: [Block], years: [Int], year: Int, end: Int) -> Int {
+  require end <= blocks.size, end <= years.size
+
+  range_list(0, end).sum(block => {
+    if years[block] == year and blocks[block].kind is :ore { blocks[block].mass } else { 0 }
+  })
+}
+
+spec fn kilograms_allowed(tonnes: [Tonnes], year: Int) -> Int {
+  require year >= 1, tonnes.size > 0
+
+  1000 * if year <= tonnes.size { tonnes[year - 1] } else { tonnes[tonnes.size - 1] }
+}
+
+pub spec fn keeps_capacities(mine: Mine, years: [Int], capacities: Capacities) -> Bool {
+  years.size == mine.blocks.size and every year: Int {
+    if year >= 1 {
+      mass_dug(mine.blocks, years, year, years.size) <= kilograms_allowed(capacities.digging, year)
+        and ore_dug(mine.blocks, years, year, years.size)
+          <= kilograms_allowed(capacities.plant, year)
+    }
   }
 }

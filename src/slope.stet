@@ -26,6 +26,8 @@ pub fn Slope.new(angle: Degrees, block: BlockSize) -> Slope {
 
 // The rule itself, for claims: a rise over a run is at least the tangent of the wall's angle.
 pub spec fn Slope.reaches(self, dx: Int, dy: Int, rise: Int) -> Bool {
+  claim if dx == 0 and dy == 0 and rise > 0 { result }
+
   east = dx * @block.width.units
   north = dy * @block.length.units
   up = rise * @block.height.units
@@ -46,12 +48,39 @@ pub fn Slope.is_in_cone(self, offset: Offset) -> Bool {
   offset.rise > 0 and across * @sine_squared <= up * (sine_scale - @sine_squared)
 }
 
+// Whether these offsets are in order of their rise, and lead to the bottom of the cone, or below
+// it, in every column that it reaches in this grid.
+pub spec fn Slope.is_floor(self, floor: [Offset], grid: Grid) -> Bool {
+  (every offset in floor { offset.rise >= 1 })
+    and (every later in 0..floor.size {
+      every at in 0..later { floor[at].rise <= floor[later].rise }
+    })
+    and every dy in 1 - grid.length..grid.length { @covers_row(floor, grid, dy, grid.width) }
+}
+
+spec fn Slope.covers_row(self, floor: [Offset], grid: Grid, dy: Int, end: Int) -> Bool {
+  every dx in 1 - grid.width..end {
+    every rise in 1..grid.layers {
+      if @reaches(dx, dy, rise) {
+        any offset in floor { offset.dx == dx and offset.dy == dy and offset.rise <= rise }
+      }
+    }
+  }
+}
+
 // For each column that a cone can reach in this grid, the offset to the cone's lowest cell there.
 // They are in order of their rise.
 pub fn Slope.cone_floor(self, grid: Grid) -> List<Offset> {
+  claim @is_floor(result, grid)
+
   var floor = List<Offset>()
   for dy in 1 - grid.length..grid.length {
+    invariant every done in 1 - grid.length..dy { @covers_row(floor, grid, done, grid.width) }
+
     for dx in 1 - grid.width..grid.width {
+      invariant every done in 1 - grid.length..dy { @covers_row(floor, grid, done, grid.width) }
+      invariant @covers_row(floor, grid, dy, dx)
+
       if @lowest_in_column(dx, dy, grid.layers) is some(offset) { floor.push(offset) }
     }
   }
@@ -60,6 +89,13 @@ pub fn Slope.cone_floor(self, grid: Grid) -> List<Offset> {
 }
 
 fn Slope.lowest_in_column(self, dx: Int, dy: Int, layers: Int) -> Offset? {
+  claim if result is some(offset) { offset.rise >= 1 }
+  claim every rise in 1..layers {
+    if @reaches(dx, dy, rise) {
+      result is some(offset) and offset.dx == dx and offset.dy == dy and offset.rise <= rise
+    }
+  }
+
   for rise in 1..layers {
     if @is_in_cone(Offset { dx, dy, rise }) { return Offset { dx, dy, rise } }
   }
