@@ -1,0 +1,48 @@
+// Makes the whole plan, and lets it out only if it passes the audit.
+import ./audit
+import ./capacities { Capacities }
+import ./mine { Mine }
+import ./pit
+import ./rules { dug_blocks, is_off_limits, lies_above }
+import ./schedule
+import ./sequence
+
+// Returns each block's year, or `schedule.not_dug`.
+pub fn make(mine: Mine, capacities: Capacities) -> List<Int> {
+  claim if succeeds { rules.keeps_slope(mine, result) }
+  claim if succeeds { rules.spares_off_limits(mine, result) }
+  claim if succeeds { rules.keeps_capacities(mine, result, capacities) }
+  claim if succeeds {
+    rules.is_allowed_pit(mine, dug_blocks(result)) and rules.is_unbeaten(mine, dug_blocks(result))
+  }
+
+  // Protected ground is never undermined.
+  claim if succeeds {
+    every upper in 0..result.size {
+      every lower in 0..result.size {
+        if is_off_limits(mine, upper) and lies_above(mine, upper, lower) { result[lower] < 1 }
+      }
+    }
+  }
+
+  // The plan never loses money.
+  claim if succeeds { rules.profit(mine, dug_blocks(result)) >= 0 }
+
+  in_pit = pit.find(mine)
+  order = sequence.digging_order(mine, in_pit)
+  var years = schedule.earliest_years(mine, order, capacities)
+  schedule.postpone_waste(mine, order, capacities, edit years)
+
+  if years.map(year => year >= 1) != in_pit { panic("the schedule doesn't dig exactly the pit") }
+  if not audit.is_within_slope(mine, years) { panic("the schedule breaks the slope rule") }
+  if not audit.is_clear_of_off_limits(mine, years) { panic("the schedule digs forbidden ground") }
+  if not audit.is_within_capacities(mine, years, capacities) {
+    panic("a year is over its capacity")
+  }
+
+  // Digging nothing is always allowed.
+  spec nothing = years.map(_ => false)
+  prove rules.is_allowed_pit(mine, nothing) and rules.profit(mine, nothing) == 0
+
+  years
+}
