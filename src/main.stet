@@ -2,18 +2,47 @@
 import cli
 import io
 import system
+import ./area { Area }
+import ./capacities { Capacities, Yearly }
 import ./deposit
-import ./units
+import ./economics { Economics, Percent, Price }
+import ./mine { Mine }
+import ./plan
+import ./report
+import ./slope { BlockSize, Degrees, Slope }
 
 // Finds the most profitable open pit in a phosphate deposit, and the year to dig each block.
 data Options {
   blocks: cli.FileOrDash,  // a CSV file with the columns x, y, layer, tonnes and grade
+  block_size: BlockSize,  // in meters along x, along y and in height, as in 25x25x5
+  slope: Degrees,  // the steepest wall, from the horizontal
+  price: Price,  // for a tonne of recovered P2O5
+  mining_cost: Price,  // for each tonne dug
+  processing_cost: Price,  // for each tonne of ore
+  recovery: Percent = 100,  // how much of the ore's P2O5 the plant recovers
+  min_grade: Percent = 0,  // the poorest rock that the plant accepts
+  dig: Yearly,  // tonnes dug in year 1, then year 2 and so on; the last holds from then on
+  plant: Yearly,  // tonnes of ore that the plant takes, by year like --dig
+  protect: List<Area>,  // columns that are never dug, as x and y ranges: 3..5,10..12
+  open_edges: Bool,  // take what's beyond the grid's sides for air, and not ground
 }
 
-Options is cli.Cli { blocks as "BLOCKS" }
+Options is cli.Cli {
+  blocks as "BLOCKS",
+  block_size as "--block-size SIZE",
+  slope as "--slope DEGREES",
+  price as "--price MONEY",
+  mining_cost as "--mining-cost MONEY",
+  processing_cost as "--processing-cost MONEY",
+  recovery as "--recovery PERCENT",
+  min_grade as "--min-grade PERCENT",
+  dig as "--dig TONNES",
+  plant as "--plant TONNES",
+  protect as "--protect AREA"
+}
 
 // The ways that a run can fail. Each one holds the message for the user.
-type Failure = bad_input(Text) | write_failed(Text)
+type Failure = no_schedule(Text) | bad_input(Text) | write_failed(Text)
 
 fn read_deposit(file: cli.FileOrDash) -> deposit.Deposit {
   bytes = io.reader_or_stdin(file.path()).read_all() catch e { fail Failure.bad_input("{e}") }
@@ -21,10 +50,34 @@ fn read_deposit(file: cli.FileOrDash) -> deposit.Deposit {
   deposit.parse(text) catch e { fail Failure.bad_input("{file.text()}: {e}") }
 }
 
+fn read_mine(options: Options) -> Mine {
+  ground = read_deposit(options.blocks)
+  prices = Economics {
+    price: options.price,
+    mining_cost: options.mining_cost,
+    processing_cost: options.processing_cost,
+    recovery: options.recovery,
+    min_grade: options.min_grade,
+  }
+
+  wall = Slope(options.slope, options.block_size)
+  Mine(
+    ground,
+    prices,
+    wall,
+    options.protect,
+    if options.open_edges { :open } else { :solid },
+  ) catch e {
+    fail Failure.bad_input("{e}")
+  }
+}
+
 fn run(options: Options) {
-  rocks = read_deposit(options.blocks).rocks
-  report = "{units.tonnes_text(rocks.sum(rock => rock.mass))} t of rock\n"
-  io.with_stdout(add => add(report)) catch e {
+  mine = read_mine(options)
+  capacities = Capacities { digging: options.dig, plant: options.plant }
+  years = plan.make(mine, capacities) catch e { fail Failure.no_schedule("{e}") }
+  text = report.yearly_table(mine, years, capacities)
+  io.with_stdout(add => add(text)) catch e {
     fail Failure.write_failed("the output is incomplete: {e}")
   }
 }
@@ -34,9 +87,10 @@ fn report_error(exit_code: u8, message: Str) -> u8 {
 }
 
 fn main() -> u8 {
-  options = cli.read<Options>("openpit") catch e { return cli.report(e) }
+  options = cli.read<Options>("openpit", reject_repeats: true) catch e { return cli.report(e) }
   run(options) catch failure {
     return match failure {
+      :no_schedule(message) => report_error(1, message)
       :bad_input(message) => report_error(2, message)
       :write_failed(message) => report_error(3, message)
     }

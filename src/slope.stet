@@ -8,6 +8,25 @@ pub type Meters = Hundredths where 0 < it <= 1000
 
 pub data BlockSize { width: Meters, length: Meters, height: Meters }
 
+pub BlockSize is Shown {
+  fn text(self) -> Text { "{@width}x{@length}x{@height}" }
+}
+
+pub BlockSize is FromText {
+  misfit = "must be three lengths in meters, such as 25x25x2.5, each from 0.01 to 1000"
+
+  fn read(text: Str) -> BlockSize? {
+    [width, length, height] = text.split('x').list() else return none
+    BlockSize {
+      width: try read_meters(width),
+      length: try read_meters(length),
+      height: try read_meters(height),
+    }
+  }
+}
+
+fn read_meters(text: Str) -> Meters? { Meters.of(try Hundredths.read(text)) }
+
 // The angle is kept as the square of its sine, in parts of this. The rule then needs only whole
 // numbers, so the cone is an exact one, and what's above a block's cover is above the block too.
 const sine_scale = 1_000_000_000_000

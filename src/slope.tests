@@ -64,3 +64,6 @@ test "the steps reach exactly the cone, from the middle or the edge of a grid" {
     expect reached.has(cell) == slope.is_in_cone(offset)
   }
 }
+
+expect BlockSize.read("25x20x2.5") == BlockSize { width: 25, length: 20, height: 2.5 }
+expect BlockSize.read(each("", "25", "1x1", "1x1x1x1", "1x0x1", "1x-1x1", "1x1x1001")) is none

@@ -35,3 +35,7 @@ pub fn exact_tonnes_text(mass: Kilograms) -> Text {
 type Thousandths = Decimal(3)
 
 expect exact_tonnes_text(1_200_000) == "1200" and exact_tonnes_text(1_250) == "1.25"
+
+pub fn money_text(amount: Cents) -> Text { Hundredths.units(amount).text().with_commas() }
+
+expect money_text(-123_456) == "-1,234.56"
