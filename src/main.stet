@@ -6,6 +6,7 @@ import ./area { Area }
 import ./capacities { Capacities, Yearly }
 import ./deposit
 import ./economics { Economics, Percent, Price }
+import ./fate
 import ./mine { Mine }
 import ./plan
 import ./report
@@ -76,8 +77,9 @@ fn run(options: Options) {
   mine = read_mine(options)
   capacities = Capacities { digging: options.dig, plant: options.plant }
   years = plan.make(mine, capacities) catch e { fail Failure.no_schedule("{e}") }
-  text = report.yearly_table(mine, years, capacities)
-  io.with_stdout(add => add(text)) catch e {
+  fates = fate.fates(mine, years)
+  sections = [report.yearly_table(mine, years, capacities), report.ore_left_table(mine, fates)]
+  io.with_stdout(add => add(sections.join("\n"))) catch e {
     fail Failure.write_failed("the output is incomplete: {e}")
   }
 }

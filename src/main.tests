@@ -18,7 +18,7 @@ fn refusal(message: Str) -> CommandResult {
   CommandResult { exit_code: 2, stderr: "openpit: {message}\n" }
 }
 
-test "it prints each year's tonnages" with scenarios {
+test "it prints each year's tonnages, and the ore left behind" with scenarios {
   expected = """
     The best pit has 8 blocks, takes 3 years and earns 220.00.
 
@@ -27,6 +27,9 @@ test "it prints each year's tonnages" with scenarios {
     2         30       10     20   15.00  170.00        100.0%     100.0%
     3         20       10     10   15.00   80.00         66.7%      50.0%
     Total     80       50     30   15.00  220.00
+
+    Ore left behind        Blocks  Ore t  P2O5 %  Profit if it lay open
+    too costly to uncover       1     10    7.00                  10.00
 
     """
   with_tool(() => {

@@ -1,6 +1,7 @@
 // The tables of the report.
 import unicode
 import ./capacities { Capacities }
+import ./fate { Fate, Reason }
 import ./mine { Mine }
 import ./schedule { not_dug }
 import ./totals { Totals }
@@ -31,6 +32,32 @@ pub fn yearly_table(mine: Mine, years: [Int], capacities: Capacities) -> Text {
   "The best pit has {size}, takes {by_year.size.with_noun("year", "years")} "
     + "and earns {money_text(pit.value)}.\n\n"
     + labeled_table(rows)
+}
+
+pub fn ore_left_table(mine: Mine, fates: [Fate]) -> Text {
+  var by_reason = List.filled(Reason.all.size, Totals())
+  for index, block in mine.blocks {
+    if fates[index] is :ore_left(reason) { by_reason[Int(reason)].add(block) }
+  }
+
+  if by_reason.all(totals => totals.blocks == 0) { return "No ore is left behind.\n" }
+
+  var rows: List<List<Text>> = [
+    ["Ore left behind", "Blocks", "Ore t", "P2O5 %", "Profit if it lay open"],
+  ]
+  for reason in Reason.all {
+    totals = by_reason[Int(reason)]
+    if totals.blocks == 0 { continue }
+    rows.push([
+      reason.label,
+      totals.blocks.with_commas(),
+      tonnes_text(totals.ore),
+      totals.grade_text(),
+      money_text(totals.value),
+    ])
+  }
+
+  labeled_table(rows)
 }
 
 fn tonnage_cells(label: Str, totals: Totals) -> List<Text> {
