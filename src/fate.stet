@@ -2,12 +2,12 @@
 import ./mine { Mine }
 import ./schedule { not_dug }
 
-pub table Reason  | label: Str {
-  too_costly      | "too costly to uncover"
-  too_poor        | "too poor to pay for its digging"
-  protected       | "under a protected area"
-  needs_protected | "needs protected ground removed"
-  near_edge       | "too near the grid's edge"
+pub table Reason  | mark: Str | label: Str {
+  too_costly      | "$"       | "too costly to uncover"
+  too_poor        | "-"       | "too poor to pay for its digging"
+  protected       | "P"       | "under a protected area"
+  needs_protected | "p"       | "needs protected ground removed"
+  near_edge       | "e"       | "too near the grid's edge"
 }
 
 pub type Fate = air | dug(year: Int) | ore_left(Reason) | waste_left | protected_waste

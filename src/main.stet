@@ -7,6 +7,7 @@ import ./capacities { Capacities, Yearly }
 import ./deposit
 import ./economics { Economics, Percent, Price }
 import ./fate
+import ./maps
 import ./mine { Mine }
 import ./plan
 import ./report
@@ -26,6 +27,7 @@ data Options {
   plant: Yearly,  // tonnes of ore that the plant takes, by year like --dig
   protect: List<Area>,  // columns that are never dug, as x and y ranges: 3..5,10..12
   open_edges: Bool,  // take what's beyond the grid's sides for air, and not ground
+  no_maps: Bool,  // print only the tables
 }
 
 Options is cli.Cli {
@@ -78,7 +80,11 @@ fn run(options: Options) {
   capacities = Capacities { digging: options.dig, plant: options.plant }
   years = plan.make(mine, capacities) catch e { fail Failure.no_schedule("{e}") }
   fates = fate.fates(mine, years)
-  sections = [report.yearly_table(mine, years, capacities), report.ore_left_table(mine, fates)]
+  var sections: List<Text> = [
+    report.yearly_table(mine, years, capacities),
+    report.ore_left_table(mine, fates),
+  ]
+  if not options.no_maps { sections.append(maps.draw(mine, fates)) }
   io.with_stdout(add => add(sections.join("\n"))) catch e {
     fail Failure.write_failed("the output is incomplete: {e}")
   }

@@ -33,8 +33,16 @@ test "it prints each year's tonnages, and the ore left behind" with scenarios {
 
     """
   with_tool(() => {
-    result = run_command("bed.csv {usual} --open-edges --dig 30 --plant 0 --plant 20")
+    result = run_command("bed.csv {usual} --open-edges --dig 30 --plant 0 --plant 20 --no-maps")
     expect result == CommandResult { stdout: expected }
+  })
+}
+
+test "the maps follow the tables" with scenarios {
+  with_tool(() => {
+    report = run_command("bed.csv {roomy} --open-edges").stdout
+    expect report.contains("10.00\n\nMaps")
+    expect report.ends_with("1  . 1*1*1*. . $\n   1       5\n")
   })
 }
 
