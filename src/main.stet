@@ -5,6 +5,7 @@ import system
 import ./area { Area }
 import ./capacities { Capacities, Yearly }
 import ./deposit
+import ./dig_list
 import ./economics { Economics, Percent, Price }
 import ./fate
 import ./maps
@@ -27,6 +28,7 @@ data Options {
   plant: Yearly,  // tonnes of ore that the plant takes, by year like --dig
   protect: List<Area>,  // columns that are never dug, as x and y ranges: 3..5,10..12
   open_edges: Bool,  // take what's beyond the grid's sides for air, and not ground
+  out: cli.File?,  // also save the blocks in digging order, as CSV
   no_maps: Bool,  // print only the tables
 }
 
@@ -41,7 +43,8 @@ Options is cli.Cli {
   min_grade as "--min-grade PERCENT",
   dig as "--dig TONNES",
   plant as "--plant TONNES",
-  protect as "--protect AREA"
+  protect as "--protect AREA",
+  out as "-o --out FILE"
 }
 
 // The ways that a run can fail. Each one holds the message for the user.
@@ -75,17 +78,37 @@ fn read_mine(options: Options) -> Mine {
   }
 }
 
+fn check_output(options: Options) {
+  input = options.blocks.path() else return
+  out = options.out else return
+  is_input = io.is_same_file(input, out.path()) catch e { fail Failure.bad_input("{e}") }
+  if is_input {
+    fail Failure.bad_input("--out would overwrite the block model")
+  }
+}
+
+fn report_text(mine: Mine, years: [Int], capacities: Capacities, with_maps: Bool) -> Text {
+  fates = fate.fates(mine, years)
+  var sections: List<Text> = [report.yearly_table(mine, years, capacities)]
+  sections.push(report.ore_left_table(mine, fates))
+  if with_maps { sections.append(maps.draw(mine, fates)) }
+  sections.join("\n")
+}
+
 fn run(options: Options) {
+  check_output(options)
   mine = read_mine(options)
   capacities = Capacities { digging: options.dig, plant: options.plant }
   years = plan.make(mine, capacities) catch e { fail Failure.no_schedule("{e}") }
-  fates = fate.fates(mine, years)
-  var sections: List<Text> = [
-    report.yearly_table(mine, years, capacities),
-    report.ore_left_table(mine, fates),
-  ]
-  if not options.no_maps { sections.append(maps.draw(mine, fates)) }
-  io.with_stdout(add => add(sections.join("\n"))) catch e {
+
+  // The file goes first, so that it's saved even if the report's reader stops early.
+  if options.out is some(out) {
+    io.save_or_print(out.path(), add => add(dig_list.csv_text(mine, years))) catch e {
+      fail Failure.write_failed("{e}")
+    }
+  }
+
+  io.with_stdout(add => add(report_text(mine, years, capacities, not options.no_maps))) catch e {
     fail Failure.write_failed("the output is incomplete: {e}")
   }
 }

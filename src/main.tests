@@ -1,6 +1,7 @@
 // These tests run the real main on a simulated machine.
-import server/scenarios { CommandResult, run_command }
-import ./worlds { section }
+import csv
+import server/scenarios { CommandResult, check_all_or_nothing, read_file, run_command, write_file }
+import ./worlds { Row, random_world, section }
 
 const header = "x,y,layer,tonnes,grade\n"
 
@@ -84,6 +85,71 @@ test "a bad option is refused" with scenarios {
       == refusal("the protected area 250..300,1..1 covers none of the blocks")
     for option in ["--slope 30", "--dig -1", "--dig 1,000", "--protect 3", "--recovery 101"] {
       expect run_command("bed.csv {roomy} {option}").exit_code == 2
+    }
+  })
+}
+
+test "--out saves exact numbers, in the block model's coordinates" with scenarios {
+  with_tool(() => {
+    blocks = "{header}-4,70,0,10.125,0.5\n-4,70,1,0,0\n-4,70,2,20,30.25\n"
+    expect run_command("- {roomy} --open-edges -o plan.csv", input: blocks).exit_code == 0
+    expect read_file("plan.csv")
+      == "year,x,y,layer,kind,tonnes,grade,profit\n"
+        + "1,-4,70,0,waste,10.125,0.5,-10.13\n"
+        + "1,-4,70,2,ore,20,30.25,485.00\n"
+  })
+}
+
+test "--out never replaces the block model, and a failure to save exits with 3" with scenarios {
+  with_tool(() => {
+    expect run_command("bed.csv {roomy} -o ./bed.csv")
+      == refusal("--out would overwrite the block model")
+    expect run_command("bed.csv {roomy} -o nowhere/plan.csv").exit_code == 3
+  })
+}
+
+test "whatever fails, the saved plan is the old one or the new one" with scenarios {
+  with_tool(() => {
+    write_file("plan.csv", "an earlier plan")
+    check_all_or_nothing("bed.csv {roomy} --open-edges -o plan.csv")
+  })
+}
+
+data SavedBlock { year: Int, x: Int, y: Int, layer: Int, tonnes: Int, grade: Int }
+
+SavedBlock is csv.Csv
+
+test "the saved plan can be dug row by row, and digs no block twice" (seed: u64) with scenarios {
+  world = worlds.World {
+    ..random_world(seed, 6, 5, 4),
+    angle: 45,
+    block_length: 10,
+    protected: [(2, 2)],
+  }
+
+  with_tool(() => {
+    command = "- {usual} --open-edges --protect 2,2 --dig 20 --plant 9 -o plan.csv"
+    expect run_command(command, input: world.csv()).exit_code == 0
+    saved = csv.decode<SavedBlock>(read_file("plan.csv") else panic("it was saved"), ',')
+    expect saved.map(block => block.year).is_sorted()
+
+    var left = world.rock()
+    for block in saved {
+      row = Row {
+        x: block.x,
+        y: block.y,
+        layer: block.layer,
+        tonnes: block.tonnes,
+        percent: block.grade,
+      }
+
+      expect left.has(row) and (row.x, row.y) != (2, 2)
+      expect not left.any(upper => world.is_above(upper, row))
+      left.retain(other => other != row)
+    }
+
+    for _, blocks in saved.group_by(block => block.year) {
+      expect blocks.sum(block => block.tonnes) <= 20
     }
   })
 }
