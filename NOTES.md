@@ -16,3 +16,21 @@
 4. Ground under a protected area is never touched, nor is anything that depends on removing it.
 5. No other pit that keeps the slope and the protected areas earns more.
 6. The plant isn't left short because stripping that could have been done earlier was put off.
+
+## Other rules that a user would notice
+- Ground that only breaks even is left where it is.
+- Cuts with the least waste in them go first, and between equals the richer ore.
+- Waste is dug as late as the plant's feed allows. So a year whose plant is short may still show
+  spare digging, where a cut that it couldn't finish was left to the next year.
+- A block is dug whole, within one year, so a full year can be up to one block under its capacity.
+- Weights are rounded to the kilogram, grades to 0.0001% and each block's value to the cent. The
+  tables show whole tonnes, so their rows may not add up exactly.
+- Prices, the slope, percentages and block sizes in options have at most two decimal places.
+- Coordinates are within a million of 0, a deposit weighs at most 10^12 t, and its gains and losses
+  add up to at most 10^16. These limits only keep the arithmetic exact.
+- A protected area may overhang the grid, but one that misses it altogether is refused as a mistake.
+- The air above a protected area isn't protected, so a wall's cone may pass through it.
+- Ore that's left for several reasons is counted under the first of: protected, needs protected
+  ground removed, near the edge, too poor, too costly to uncover.
+- A layer with no digging and no ore has no map.
+- `--out` replaces its file all at once, and refuses to name the block model.

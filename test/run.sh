@@ -1,9 +1,24 @@
 #!/bin/sh
-# Tries the built program, $PROGRAM, in an empty folder.
+# Tries the built program, $PROGRAM, in an empty folder, and checks that README.md shows its output.
 set -eu
+project=$(dirname "$0")/..
 
 "$PROGRAM" --help | grep -q usage
 
+cp "$project/examples/dipping-bed.csv" .
+options="--block-size 25x25x10 --slope 35 --price 180 --recovery 80 --mining-cost 4
+  --processing-cost 14 --dig 900000 --plant 300000 --protect 9..10,9..10"
+"$PROGRAM" dipping-bed.csv $options --out plan.csv > report.txt
+[ "$(wc -l < plan.csv)" -eq 448 ]
+
+sed -n '/^The report begins/,/^\*\*The block model/s/^    //p' "$project/README.md" > shown.txt
+[ -s shown.txt ]
+if grep -vxFf report.txt shown.txt; then
+  echo "README.md shows those lines, but the report doesn't have them"
+  exit 1
+fi
+
 code=0
-"$PROGRAM" missing.csv 2> err || code=$?
+"$PROGRAM" missing.csv $options 2> err || code=$?
 [ "$code" = 2 ]
+grep -q 'no such file' err
