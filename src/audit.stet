@@ -9,6 +9,7 @@ pub fn is_within_slope(mine: Mine, years: [Int]) -> Bool {
   claim if result { keeps_slope(mine, years) }
 
   for block, year in years {
+    // Blocks go from the top down, so each check can rely on those of the blocks above it.
     invariant every lower in 0..block { is_uncovered_in_time(mine, years, lower) }
 
     if year >= 1 and not is_cone_dug(mine, years, block) { return false }

@@ -44,29 +44,7 @@ pub fn Grid.index(self, cell: Cell) -> Int {
   require @has(cell)
   claim 0 <= result < @cell_count() and @cell(result) == cell
 
-  column = @column(cell)
-  index = @index_in(column, cell.layer)
-  prove 0 <= column < @column_count()
-  prove column / @width == cell.y and column % @width == cell.x by {
-    divides_back(cell.y, @width, cell.x)
-  }
-
-  prove index / @column_count() == cell.layer and index % @column_count() == column by {
-    divides_back(cell.layer, @column_count(), column)
-  }
-
-  prove 0 <= index < @cell_count()
-  prove @cell(index).layer == cell.layer
-  prove @cell(index).y == cell.y
-  prove @cell(index).x == cell.x
-
-  index
-}
-
-proof fn divides_back(quotient: Int, divisor: Int, rest: Int) {
-  require quotient >= 0, 0 <= rest < divisor
-  claim (quotient * divisor + rest) / divisor == quotient
-    and (quotient * divisor + rest) % divisor == rest
+  @index_in(@column(cell), cell.layer)
 }
 
 pub fn Grid.index_in(self, column: Int, layer: Int) -> Int { layer * @column_count() + column }

@@ -94,11 +94,8 @@ pub fn Slope.cone_floor(self, grid: Grid) -> List<Offset> {
 
   var floor = List<Offset>()
   for dy in 1 - grid.length..grid.length {
-    invariant every done in 1 - grid.length..dy { @covers_row(floor, grid, done, grid.width) }
-
     for dx in 1 - grid.width..grid.width {
       invariant every done in 1 - grid.length..dy { @covers_row(floor, grid, done, grid.width) }
-      invariant @covers_row(floor, grid, dy, dx)
 
       if @lowest_in_column(dx, dy, grid.layers) is some(offset) { floor.push(offset) }
     }
