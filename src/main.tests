@@ -39,6 +39,29 @@ test "it prints each year's tonnages, and the ore left behind" with scenarios {
   })
 }
 
+test "the plant gets the ore that the first year uncovers" with scenarios {
+  grades = [0, 0, 0, 25, 0, 25, 0, 25, 30]
+  rows = List.filled_by(9, at => "{at % 3 + 1},1,{at / 3 + 1},10,{grades[at]}\n")
+  options = "--block-size 10x10x10 --slope 45 --price 200 --mining-cost 2 --processing-cost 10 "
+    + "--dig 30 --plant 30 --open-edges --no-maps"
+  expected = """
+    The best pit has 8 blocks, takes 3 years and earns 1,540.00.
+
+    Year   Dug t  Waste t  Ore t  P2O5 %    Profit  Digging used  Plant fed
+    1         30       20     10   25.00    340.00        100.0%      33.3%
+    2         20       10     10   25.00    360.00         66.7%      33.3%
+    3         30       10     20   27.50    840.00        100.0%      66.7%
+    Total     80       40     40   26.25  1,540.00
+
+    No ore is left behind.
+
+    """
+  with_tool(() => {
+    expect run_command("- {options}", input: header + rows.join(""))
+      == CommandResult { stdout: expected }
+  })
+}
+
 test "the maps follow the tables" with scenarios {
   with_tool(() => {
     report = run_command("bed.csv {roomy} --open-edges").stdout

@@ -25,7 +25,7 @@ BlockTooHeavy is Shown {
 type Uncovered {
   turns: List<Int?>,        // For each block of the pit, its place in the order.
   cover_counts: List<Int>,  // For each turn, how many of the blocks a step above are left.
-  ore: MinTree,
+  ore: MinTree,             // This has the air too, which takes no room and may hide ore.
   waste: MinTree,
 }
 
@@ -47,7 +47,7 @@ fn Uncovered.new(mine: Mine, order: [Int]) -> Uncovered {
 }
 
 fn Uncovered.add(edit self, mine: Mine, block: Int, turn: Int) {
-  edit tree = if mine.blocks[block].kind is :ore { @ore } else { @waste }
+  edit tree = if mine.blocks[block].kind is :waste { @waste } else { @ore }
   tree.set(turn, mine.blocks[block].mass)
 }
 
