@@ -30,8 +30,7 @@ pub fn make(mine: Mine, capacities: Capacities) -> List<Int> {
 
   in_pit = pit.find(mine)
   order = sequence.digging_order(mine, in_pit)
-  var years = schedule.earliest_years(mine, order, capacities)
-  schedule.postpone_waste(mine, order, capacities, edit years)
+  years = schedule.assign_years(mine, order, capacities)
 
   if years.map(year => year >= 1) != in_pit { panic("the schedule doesn't dig exactly the pit") }
   if not audit.is_within_slope(mine, years) { panic("the schedule breaks the slope rule") }

@@ -1,6 +1,7 @@
 // Divides the pit into years. Each year takes uncovered ore while the plant has room, and spends
 // the rest of its digging on the next waste in the order, so that later years find their ore open.
 import ./capacities { Capacities }
+import ./feed
 import ./grid { Cell }
 import ./min_tree { MinTree }
 import ./mine { Mine }
@@ -65,7 +66,17 @@ fn Uncovered.next_turn(self, digging_room: Kilograms, plant_room: Kilograms) -> 
 }
 
 // Returns each block's year. `order` has the pit's blocks, each after all those above it.
-pub fn earliest_years(mine: Mine, order: [Int], capacities: Capacities) -> List<Int> {
+pub fn assign_years(mine: Mine, order: [Int], capacities: Capacities) -> List<Int> {
+  var years = earliest_years(mine, order, capacities)
+
+  // This ends because ore only ever moves to earlier years.
+  loop {
+    postpone_waste(mine, order, capacities, edit years)
+    years = feed.with_ore_sooner(mine, order, capacities, years) else return years
+  }
+}
+
+fn earliest_years(mine: Mine, order: [Int], capacities: Capacities) -> List<Int> {
   var years = List.filled(mine.blocks.size, not_dug), uncovered = Uncovered(mine, order)
   var year = 0, blocks_left = order.size
   while blocks_left > 0 {
@@ -102,7 +113,7 @@ fn too_heavy(mine: Mine, block: Int, capacities: Capacities) -> BlockTooHeavy {
 
 // Moves each block of waste to the latest year that has room for it and delays nothing below it.
 // The plant gets the same ore, and stripping isn't paid for years before it's needed.
-pub fn postpone_waste(mine: Mine, order: [Int], capacities: Capacities, edit years: List<Int>) {
+fn postpone_waste(mine: Mine, order: [Int], capacities: Capacities, edit years: List<Int>) {
   last_year = years.max() else not_dug
   var rooms = Rooms(capacities, last_year)
   for block in order { rooms.add(years[block], -mine.blocks[block].mass) }

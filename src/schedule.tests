@@ -6,8 +6,7 @@ import ./worlds { World, random_world, section }
 fn yearly_tonnes(world: World, capacities: Capacities) -> List<(Int, Int)> {
   mine = world.mine()
   order = sequence.digging_order(mine, pit.find(mine))
-  var years = earliest_years(mine, order, capacities)
-  postpone_waste(mine, order, capacities, edit years)
+  years = assign_years(mine, order, capacities)
   List.filled_by(years.max() else 0, earlier => {
     rows = world.rows.filter(row => years[row.index(mine)] == earlier + 1)
     ore = rows.filter(row => row.is_ore()).sum(row => row.tonnes)

@@ -1,0 +1,132 @@
+// These try rule 6 of NOTES.md on the plan that the user gets, as the slow model reads it.
+import random
+import ./plan
+import ./worlds { Row, World, random_world, section }
+
+data Dug { row: Row, year: Int }
+
+// The rock that's dug, from the top down.
+fn planned(world: World, capacities: Capacities) -> List<Dug> {
+  mine = world.mine()
+  years = plan.make(mine, capacities)
+  world.rock()
+    .map(row => Dug { row, year: years[row.index(mine)] })
+    .filter(dug => dug.year > 0)
+    .sorted_by(dug => dug.row.layer)
+}
+
+fn fits(blocks: [Dug], capacities: Capacities, year: Int) -> Bool {
+  ore = blocks.filter(dug => dug.row.is_ore())
+  blocks.sum(dug => dug.row.tonnes) * 1000 <= capacities.digging_in(year)
+    and ore.sum(dug => dug.row.tonnes) * 1000 <= capacities.plant_in(year)
+}
+
+// The first two years may have no capacity, but a block fits in the later ones.
+fn random_capacities(edit rng: random.Rng, block_tonnes: Int, most: Int) -> Capacities {
+  var capacities = Capacities {
+    digging: [block_tonnes + rng.below(most)],
+    plant: [block_tonnes + rng.below(most)],
+  }
+
+  for _ in 0..rng.below(3) { capacities.digging.insert(0, rng.below(most)) }
+  for _ in 0..rng.below(3) { capacities.plant.insert(0, rng.below(most)) }
+  capacities
+}
+
+fn idle_beside_ore(world: World, capacities: Capacities) -> (Row, Int)? {
+  blocks = planned(world, capacities)
+  for ore in blocks.filter(dug => dug.row.is_ore()) {
+    cone = blocks.filter(dug => dug == ore or world.is_above(dug.row, ore.row))
+    for year in 1..ore.year {
+      with_cut = blocks.filter(dug => dug.year == year) + cone.filter(dug => dug.year > year)
+      if fits(with_cut, capacities, year) { return (ore.row, year) }
+    }
+  }
+
+  none
+}
+
+test "no year has room for later ore together with what still covers it" (seed: u64) {
+  var rng = random.new(seed)
+  for _ in 0..10 {
+    world = random_world(u64(rng.below(1 << 48)), 7, 1 + rng.below(3), 5)
+    expect idle_beside_ore(world, random_capacities(edit rng, block_tonnes: 4, most: 16)) is none
+  }
+}
+
+// Whether each block of ore can be dug in its year, and all waste in its year or earlier. Where
+// blocks weigh the same, nothing beats stripping what's due first.
+fn can_be_met(world: World, capacities: Capacities, due: [Dug]) -> Bool {
+  var left = due.sorted_by(dug => (dug.year, dug.row.layer)), year = 0
+  while left.first() is some(most_urgent) {
+    year += 1
+    var taken = left.filter(dug => dug.row.is_ore() and dug.year == year)
+    if most_urgent.year < year or not fits(taken, capacities, year) { return false }
+
+    var still_left = List<Dug>()
+    for dug in left.filter(other => not taken.has(other)) {
+      can_go = not dug.row.is_ore()
+        and fits(taken + [dug], capacities, year)
+        and not still_left.any(upper => world.is_above(upper.row, dug.row))
+      if can_go { taken.push(dug) } else { still_left.push(dug) }
+    }
+
+    left = still_left
+  }
+
+  true
+}
+
+// Scattered ore under a layer or two of waste, so that cuts often take more than a year.
+fn buried_section(edit rng: random.Rng) -> World {
+  var world = section(["......", "......", "......", "......"])
+  first_with_ore = 2 + rng.below(2)
+  for edit row in world.rows {
+    if row.layer >= first_with_ore and rng.below(3) == 0 { row.percent = 20 }
+  }
+
+  world
+}
+
+test "where blocks weigh the same, no earlier stripping would get any ore sooner" (seed: u64) {
+  var rng = random.new(seed)
+  for _ in 0..20 {
+    world = buried_section(edit rng)
+    capacities = random_capacities(edit rng, block_tonnes: 10, most: 50)
+    blocks = planned(world, capacities)
+    expect can_be_met(world, capacities, blocks)
+    for ore in blocks.filter(dug => dug.row.is_ore()) {
+      for year in 1..ore.year {
+        sooner = blocks.map(dug => {
+          is_needed = dug == ore or world.is_above(dug.row, ore.row)
+          if is_needed { Dug { ..dug, year: min(dug.year, year) } } else { dug }
+        })
+
+        expect not can_be_met(world, capacities, sooner)
+      }
+    }
+  }
+}
+
+fn yearly_ore(world: World, capacities: Capacities) -> List<Int> {
+  blocks = planned(world, capacities)
+  List.filled_by(blocks.map(dug => dug.year).max() else 0, earlier => {
+    blocks.sum(dug => if dug.year == earlier + 1 and dug.row.is_ore() { dug.row.tonnes } else { 0 })
+  })
+}
+
+test "a year that postponing empties takes a smaller cut" {
+  world = section(["....", "..9.", ".9.."])
+  expect yearly_ore(world, Capacities { digging: [40], plant: [10] }) == [10, 10]
+}
+
+test "waste moves back to a year with spare digging, to make room for ore" {
+  world = section(["....", "....", "..99", ".9.9"])
+  expect yearly_ore(world, Capacities { digging: [50], plant: [30] }) == [0, 30, 10]
+}
+
+test "the largest capacity can go unused for ten thousand years" {
+  world = section(["9".repeat(10_000)])
+  capacities = Capacities { digging: [units.max_tonnes], plant: [10] }
+  expect plan.make(world.mine(), capacities).max() == 10_000
+}
