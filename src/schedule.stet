@@ -118,7 +118,10 @@ fn postpone_waste(mine: Mine, order: [Int], capacities: Capacities, edit years: 
   var rooms = Rooms(capacities, last_year)
   for block in order { rooms.add(years[block], -mine.blocks[block].mass) }
 
-  for block in reverse order {
+  // The latest years go first, so that the room which they give up is there for earlier waste.
+  var by_year = copy order
+  by_year.sort_by_int(block => years[block])
+  for block in reverse by_year {
     if mine.blocks[block].kind is :ore { continue }
     var deadline = last_year
     mine.each_below(block, below => if years[below] != not_dug {

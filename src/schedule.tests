@@ -95,3 +95,29 @@ test "the plant is only short when the shovels are fully used, or in the last ye
       or dug.sum(block => block.mass) > digging * 1000 - heaviest_block
   }
 }
+
+test "the finished plan gets no ore later than full-speed stripping, and no waste could wait" (
+  seed: u64,
+  digging: [Capacity; 2],
+  plant: Capacity,
+) {
+  world = random_world(seed, 7, 4, 5)
+  mine = world.mine()
+  capacities = Capacities { digging: [digging[0], digging[1]], plant: [plant] }
+  order = sequence.digging_order(mine, pit.find(mine))
+  earliest = earliest_years(mine, order, capacities)
+  years = assign_years(mine, order, capacities)
+  dug = world.rock().map(row => (row, years[row.index(mine)])).filter(((_, year)) => year > 0)
+  for (row, year) in dug {
+    if row.is_ore() {
+      expect year <= earliest[row.index(mine)]
+      continue
+    }
+
+    needed = dug.filter(((lower, _)) => world.is_above(row, lower)).map(pair => pair.1).min()
+    for later in year + 1..=(needed else panic("waste is only dug to uncover ore")) {
+      tonnes = dug.sum(((other, its_year)) => if its_year == later { other.tonnes } else { 0 })
+      expect tonnes + row.tonnes > digging[1]
+    }
+  }
+}
