@@ -1,8 +1,18 @@
 // Checks a finished schedule against the rules, without trusting the code that made it.
 import ./capacities { Capacities }
-import ./grid { Cell }
+import ./grid { Cell, Offset }
 import ./mine { Mine }
 import ./rules { keeps_capacities, keeps_slope, lies_above, mass_dug, ore_dug, spares_off_limits }
+
+pub fn is_above(mine: Mine, upper: Int, lower: Int) -> Bool {
+  require 0 <= upper < mine.blocks.size, 0 <= lower < mine.blocks.size
+  claim result == lies_above(mine, upper, lower)
+
+  low = mine.grid.cell(lower)
+  high = mine.grid.cell(upper)
+  offset = Offset { dx: high.x - low.x, dy: high.y - low.y, rise: low.layer - high.layer }
+  mine.slope.is_in_cone(offset)
+}
 
 pub fn is_within_slope(mine: Mine, years: [Int]) -> Bool {
   require years.size == mine.blocks.size
@@ -100,6 +110,21 @@ pub fn is_within_capacities(mine: Mine, years: [Int], capacities: Capacities) ->
   require years.size == mine.blocks.size
   claim if result { keeps_capacities(mine, years, capacities) }
 
+  (masses, ores) = dug_by_year(mine, years)
+  masses.all((year, mass) => year >= 1 and mass <= capacities.digging_in(year))
+    and ores.all((year, ore) => year >= 1 and ore <= capacities.plant_in(year))
+}
+
+// The weight of all the rock, and of the ore, in each year that has any digging.
+pub fn dug_by_year(mine: Mine, years: [Int]) -> (Map<Int, Int>, Map<Int, Int>) {
+  require years.size == mine.blocks.size
+  claim every year: Int {
+    if year >= 1 {
+      (result.0.get(year) else 0) == mass_dug(mine.blocks, years, year, years.size)
+        and (result.1.get(year) else 0) == ore_dug(mine.blocks, years, year, years.size)
+    }
+  }
+
   var masses = Map<Int, Int>(), ores = Map<Int, Int>()
   for block, year in years {
     invariant every each_year: Int {
@@ -114,6 +139,5 @@ pub fn is_within_capacities(mine: Mine, years: [Int], capacities: Capacities) ->
     ores.get_or_insert(year, 0) += mine.blocks[block].ore_mass()
   }
 
-  masses.all((year, mass) => year >= 1 and mass <= capacities.digging_in(year))
-    and ores.all((year, ore) => year >= 1 and ore <= capacities.plant_in(year))
+  (masses, ores)
 }

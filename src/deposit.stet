@@ -1,9 +1,9 @@
 // Reads the planner's block model, which is a CSV file with a row for each block.
 import csv
 import ./grid { Cell, Grid }
-import ./units { Grade, Kilograms }
+import ./units { Grade, Weight }
 
-pub data Rock { mass: Kilograms, grade: Grade }
+pub data Rock { mass: Weight, grade: Grade }
 
 pub const air = Rock { mass: 0, grade: 0 }
 

@@ -1,5 +1,7 @@
 // These try rule 6 of NOTES.md on the plan that the user gets, as the slow model reads it.
 import random
+import ./capacities { Yearly }
+import ./feed_audit
 import ./plan
 import ./worlds { Row, World, random_world, section }
 
@@ -33,8 +35,7 @@ fn random_capacities(edit rng: random.Rng, block_tonnes: Int, most: Int) -> Capa
   capacities
 }
 
-fn idle_beside_ore(world: World, capacities: Capacities) -> (Row, Int)? {
-  blocks = planned(world, capacities)
+fn idle_beside_ore(world: World, blocks: [Dug], capacities: Capacities) -> (Row, Int)? {
   for ore in blocks.filter(dug => dug.row.is_ore()) {
     cone = blocks.filter(dug => dug == ore or world.is_above(dug.row, ore.row))
     for year in 1..ore.year {
@@ -50,8 +51,37 @@ test "no year has room for later ore together with what still covers it" (seed: 
   var rng = random.new(seed)
   for _ in 0..10 {
     world = random_world(u64(rng.below(1 << 48)), 7, 1 + rng.below(3), 5)
-    expect idle_beside_ore(world, random_capacities(edit rng, block_tonnes: 4, most: 16)) is none
+    capacities = random_capacities(edit rng, block_tonnes: 4, most: 16)
+    expect idle_beside_ore(world, planned(world, capacities), capacities) is none
   }
+}
+
+test "given more capacity than a plan was made for, the audit finds what the model does" (
+  seed: u64,
+) {
+  var rng = random.new(seed)
+  world = random_world(seed, 6, 2, 4)
+  mine = world.mine()
+  capacities = random_capacities(edit rng, block_tonnes: 4, most: 8)
+  blocks = planned(world, capacities)
+  years = plan.make(mine, capacities)
+  for roomy_year in 1..(years.max() else 0) {
+    (more_digging, more_plant) = (rng.below(8), rng.below(4))
+    roomier = Capacities {
+      digging: with_more(capacities.digging, roomy_year, more_digging),
+      plant: with_more(capacities.plant, roomy_year, more_plant),
+    }
+
+    expect feed_audit.is_plant_fed(mine, years, roomier)
+      == (idle_beside_ore(world, blocks, roomier) is none)
+  }
+}
+
+fn with_more(yearly: Yearly, year: Int, tonnes: Int) -> Yearly {
+  var more = copy yearly
+  more.grow_to(year + 1, yearly[yearly.size - 1])
+  more[year - 1] += tonnes
+  more
 }
 
 // Whether each block of ore can be dug in its year, and all waste in its year or earlier. Where

@@ -5,12 +5,12 @@ import ./deposit { Deposit }
 import ./economics { Economics, TooValuable, max_cents }
 import ./grid { Cell, Grid, Offset }
 import ./slope { Slope }
-import ./units { Cents, Grade, Kilograms }
+import ./units { Cents, Grade, Kilograms, Weight }
 
 // :outside is the ground just beyond the block model, of which nothing is known.
 pub type Kind = air | waste | ore | outside
 
-pub data Block { kind: Kind, mass: Kilograms = 0, grade: Grade = 0, value: Cents = 0 }
+pub data Block { kind: Kind, mass: Weight = 0, grade: Grade = 0, value: Cents = 0 }
 
 pub fn Block.ore_mass(self) -> Kilograms {
   if @kind is :ore { @mass } else { 0 }

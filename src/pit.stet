@@ -3,7 +3,7 @@
 // The solver's payments are the evidence. A pit that has a block has every block that it pays, so
 // moving money upward never makes an allowed pit look worse. If the payments leave no debt inside
 // our pit and no money outside it, and none crosses its wall, then no pit can do better.
-import ./grid { Offset }
+import ./audit
 import ./mine { Mine }
 import ./pseudoflow { Payment, Solution }
 import ./rules { is_allowed_pit, is_off_limits, is_unbeaten, lies_above, profit, total_in }
@@ -55,10 +55,7 @@ fn goes_upward(mine: Mine, payment: Payment) -> Bool {
     return false
   }
 
-  low = mine.grid.cell(payment.from)
-  high = mine.grid.cell(payment.to)
-  offset = Offset { dx: high.x - low.x, dy: high.y - low.y, rise: low.layer - high.layer }
-  payment.amount >= 0 and mine.slope.is_in_cone(offset)
+  payment.amount >= 0 and audit.is_above(mine, payment.to, payment.from)
 }
 
 fn add_to(edit balances: List<Int>, block: Int, amount: Int) {

@@ -1,6 +1,7 @@
 // Makes the whole plan, and lets it out only if it passes the audit.
 import ./audit
 import ./capacities { Capacities }
+import ./feed_audit
 import ./mine { Mine }
 import ./pit
 import ./rules { dug_blocks, is_off_limits, lies_above }
@@ -12,6 +13,7 @@ pub fn make(mine: Mine, capacities: Capacities) -> List<Int> {
   claim if succeeds { rules.keeps_slope(mine, result) }
   claim if succeeds { rules.spares_off_limits(mine, result) }
   claim if succeeds { rules.keeps_capacities(mine, result, capacities) }
+  claim if succeeds { rules.leaves_no_ore_in_reach(mine, result, capacities) }
   claim if succeeds {
     rules.is_allowed_pit(mine, dug_blocks(result)) and rules.is_unbeaten(mine, dug_blocks(result))
   }
@@ -37,6 +39,10 @@ pub fn make(mine: Mine, capacities: Capacities) -> List<Int> {
   if not audit.is_clear_of_off_limits(mine, years) { panic("the schedule digs forbidden ground") }
   if not audit.is_within_capacities(mine, years, capacities) {
     panic("a year is over its capacity")
+  }
+
+  if not feed_audit.is_plant_fed(mine, years, capacities) {
+    panic("a year has room for ore that's dug later")
   }
 
   // Digging nothing is always allowed.

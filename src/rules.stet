@@ -85,7 +85,7 @@ pub spec fn ore_dug(blocks: [Block], years: [Int], year: Int, end: Int) -> Int {
   })
 }
 
-spec fn kilograms_allowed(tonnes: [Tonnes], year: Int) -> Int {
+pub spec fn kilograms_allowed(tonnes: [Tonnes], year: Int) -> Int {
   require year >= 1, tonnes.size > 0
 
   1000 * if year <= tonnes.size { tonnes[year - 1] } else { tonnes[tonnes.size - 1] }
@@ -97,6 +97,39 @@ pub spec fn keeps_capacities(mine: Mine, years: [Int], capacities: Capacities) -
       mass_dug(mine.blocks, years, year, years.size) <= kilograms_allowed(capacities.digging, year)
         and ore_dug(mine.blocks, years, year, years.size)
           <= kilograms_allowed(capacities.plant, year)
+    }
+  }
+}
+
+// Whether `other` is the same schedule, except that some later blocks are dug in `year`.
+pub spec fn brings_forward(years: [Int], other: [Int], year: Int) -> Bool {
+  other.size == years.size and every block in 0..years.size {
+    other[block] == years[block] or (other[block] == year and year < years[block])
+  }
+}
+
+// Whatever else was added to that year's digging, adding this block would break a rule.
+pub spec fn is_out_of_reach(
+  mine: Mine,
+  years: [Int],
+  capacities: Capacities,
+  block: Int,
+  year: Int,
+) -> Bool {
+  require 0 <= block < years.size
+
+  every other: List<Int> {
+    if brings_forward(years, other, year) and other[block] == year {
+      not (keeps_slope(mine, other) and keeps_capacities(mine, other, capacities))
+    }
+  }
+}
+
+// No year's unused capacity could get the plant any ore that's dug later.
+pub spec fn leaves_no_ore_in_reach(mine: Mine, years: [Int], capacities: Capacities) -> Bool {
+  years.size == mine.blocks.size and every block in 0..years.size {
+    every year in 1..years[block] {
+      if mine.blocks[block].kind is :ore { is_out_of_reach(mine, years, capacities, block, year) }
     }
   }
 }

@@ -4,6 +4,9 @@
 // Whole kilograms, which make tonnes with three decimal places.
 pub type Kilograms = Int
 
+// What some rock weighs.
+pub type Weight = Kilograms where it >= 0
+
 pub const kilograms_per_tonne = 1000
 
 // The most that one block, one year or a whole deposit may weigh.
