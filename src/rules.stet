@@ -12,6 +12,20 @@ pub spec fn lies_above(mine: Mine, upper: Int, lower: Int) -> Bool {
   mine.slope.reaches(high.x - low.x, high.y - low.y, low.layer - high.layer)
 }
 
+// Where a block is, in the block model's own coordinates.
+pub spec data Place { x: Int, y: Int, layer: Int }
+
+pub spec fn place_of(mine: Mine, block: Int) -> Place {
+  require 0 <= block < mine.blocks.size
+
+  cell = mine.grid.cell(block)
+  Place {
+    x: mine.origin.x + cell.x,
+    y: mine.origin.y + cell.y,
+    layer: mine.origin.layer + cell.layer,
+  }
+}
+
 // Whether this is ground under a protected area, or beyond the block model's edge.
 pub spec fn is_off_limits(mine: Mine, block: Int) -> Bool {
   require 0 <= block < mine.blocks.size
@@ -132,4 +146,31 @@ pub spec fn leaves_no_ore_in_reach(mine: Mine, years: [Int], capacities: Capacit
       if mine.blocks[block].kind is :ore { is_out_of_reach(mine, years, capacities, block, year) }
     }
   }
+}
+
+// Whether the mine can follow this list from start to end: it has no block twice, it never goes
+// back a year, and each block comes after all the rock that lies above it.
+pub spec fn is_digging_order(mine: Mine, years: [Int], order: [Int]) -> Bool {
+  lists_rock_dug(mine, years, order)
+    and (every later in 0..order.size {
+      every at in 0..later {
+        order[at] != order[later] and years[order[at]] <= years[order[later]]
+      }
+    })
+    and every at in 0..order.size {
+      every upper in 0..years.size {
+        if mine.blocks[upper].mass > 0 and lies_above(mine, upper, order[at]) {
+          order[..at].has(upper)
+        }
+      }
+    }
+}
+
+// Whether the list has the blocks that are dug, apart from air, and no others.
+pub spec fn lists_rock_dug(mine: Mine, years: [Int], order: [Int]) -> Bool {
+  years.size == mine.blocks.size
+    and (every block in order { 0 <= block < years.size })
+    and every block in 0..years.size {
+      order.has(block) == (years[block] >= 1 and mine.blocks[block].mass > 0)
+    }
 }
