@@ -7,9 +7,31 @@ pub data Rock { mass: Weight, grade: Grade }
 
 pub const air = Rock { mass: 0, grade: 0 }
 
-// `origin` is the file's name for the grid's first cell.
-pub data Deposit { grid: Grid, origin: Cell, rocks: List<Rock> }
-  where rocks.size == grid.cell_count()
+// `origin` is the file's name for the grid's first cell, and `rows` are the file's.
+pub type Deposit {
+  pub readonly grid: Grid,
+  pub readonly origin: Cell,
+  pub readonly rocks: List<Rock>,
+  pub readonly rows: ProofOnly<List<Row>>,
+} where rocks.size == grid.cell_count()
+  // Each row is the rock at its own coordinates, and there's no other rock.
+  claim are_apart(@rows) and is_laid_out(@rows, @grid, @origin, @rocks)
+
+pub spec fn are_apart(rows: [Row]) -> Bool {
+  every later in 0..rows.size {
+    every at in 0..later { not rows[at].shares_place(rows[later]) }
+  }
+}
+
+spec fn is_laid_out(rows: [Row], grid: Grid, origin: Cell, rocks: [Rock]) -> Bool {
+  rocks.size == grid.cell_count()
+    and (every row in rows {
+      row.is_inside(grid, origin) and row.describes(rocks[row.index(grid, origin)])
+    })
+    and every index in 0..rocks.size {
+      rocks[index].mass == 0 or any row in rows { row.index(grid, origin) == index }
+    }
+}
 
 pub type DepositError = no_blocks | repeated(Cell) | missing(Cell) | too_heavy
 
@@ -30,13 +52,38 @@ pub type Coordinate = Int where -1_000_000 <= it <= 1_000_000
 type Tonnes = F64 where 0.0 <= it <= 1.0e12, "must be from 0 to 1,000,000,000,000"
 type Percent = F64 where 0.0 <= it <= 100.0, "must be from 0 to 100"
 
-data Row { x: Coordinate, y: Coordinate, layer: Coordinate, tonnes: Tonnes, grade: Percent }
+pub data Row { x: Coordinate, y: Coordinate, layer: Coordinate, tonnes: Tonnes, grade: Percent }
 
 Row is csv.Csv
+
+pub spec fn Row.kilograms(self) -> Int { (@tonnes * 1000.0).round().to_int() else 0 }
+
+pub spec fn Row.describes(self, rock: Rock) -> Bool {
+  rock.mass == @kilograms() and rock.grade == (@grade * 10_000.0).round().to_int()
+}
+
+// Whether the row is in this grid, if the grid's first cell is named `origin`.
+pub spec fn Row.is_inside(self, grid: Grid, origin: Cell) -> Bool {
+  0 <= @x - origin.x < grid.width
+    and 0 <= @y - origin.y < grid.length
+    and 0 <= @layer - origin.layer < grid.layers
+}
+
+// The index of the row's cell in such a grid.
+pub spec fn Row.index(self, grid: Grid, origin: Cell) -> Int {
+  if not @is_inside(grid, origin) { return -1 }
+  grid.index(Cell { x: @x - origin.x, y: @y - origin.y, layer: @layer - origin.layer })
+}
+
+spec fn Row.shares_place(self, other: Row) -> Bool {
+  @x == other.x and @y == other.y and @layer == other.layer
+}
 
 fn Row.cell(self) -> Cell { Cell { x: @x, y: @y, layer: @layer } }
 
 fn Row.rock(self) -> Rock {
+  claim @describes(result)
+
   Rock {
     mass: count_units(@tonnes, units.kilograms_per_tonne),
     grade: count_units(@grade, units.grade_per_percent),
@@ -62,12 +109,35 @@ fn Span.size(self) -> Int { @last - @first + 1 }
 // Only the air above a column may be left out. Any other gap is ground that nobody has described,
 // and to take it for air would let the pit undercut it.
 fn check_columns(sorted_rows: [Row], xs: Span, ys: Span, bottom: Int) {
+  proved require every later in 0..sorted_rows.size {
+    every at in 0..later {
+      not is_before(sorted_rows[later], sorted_rows[at].y, sorted_rows[at].x, sorted_rows[at].layer)
+    }
+  }
+
+  proved require every row in sorted_rows {
+    xs.first <= row.x <= xs.last and ys.first <= row.y <= ys.last and row.layer <= bottom
+  }
+
+  claim if succeeds { are_apart(sorted_rows) }
+
   var at = 0
-  for y in ys.first..=ys.last {
-    for x in xs.first..=xs.last {
+  for y in ys.first..ys.last + 1 {
+    invariant is_checked(sorted_rows, at)
+    invariant at == sorted_rows.size or sorted_rows[at].y >= y
+
+    for x in xs.first..xs.last + 1 {
+      invariant is_checked(sorted_rows, at)
+      invariant at == sorted_rows.size
+        or sorted_rows[at].y > y
+        or (sorted_rows[at].y == y and sorted_rows[at].x >= x)
+
       is_listed = sorted_rows.get(at) is some(row) and row.x == x and row.y == y
       top = if is_listed { sorted_rows[at].layer } else { bottom }
-      for layer in top..=bottom {
+      for layer in top..bottom + 1 {
+        invariant is_checked(sorted_rows, at)
+        invariant at == sorted_rows.size or not is_before(sorted_rows[at], y, x, layer)
+
         cell = Cell { x, y, layer }
         if sorted_rows.get(at)?.cell() != cell { fail DepositError.missing(cell) }
         at += 1
@@ -77,8 +147,30 @@ fn check_columns(sorted_rows: [Row], xs: Span, ys: Span, bottom: Int) {
   }
 }
 
+spec fn is_before(row: Row, y: Int, x: Int, layer: Int) -> Bool {
+  row.y < y or (row.y == y and (row.x < x or (row.x == x and row.layer < layer)))
+}
+
+// Whether each row before `end` differs from the next.
+spec fn is_checked(rows: [Row], end: Int) -> Bool {
+  0 <= end <= rows.size
+    and every at in 0..min(end, rows.size - 1) { not rows[at].shares_place(rows[at + 1]) }
+}
+
 pub fn parse(text: Str) -> Deposit {
-  var rows = csv.decode<Row>(text, ',', csv.RecordOptions { trim_cells: true })
+  claim if succeeds { identical(result.rows, read_rows(text)) }
+
+  lay_out(read_rows(text))
+}
+
+pub fn read_rows(text: Str) -> List<Row> {
+  csv.decode<Row>(text, ',', csv.RecordOptions { trim_cells: true })
+}
+
+fn lay_out(take rows: List<Row>) -> Deposit {
+  claim if succeeds { identical(result.rows, old rows) }
+
+  spec in_file_order = rows
   xs = span(rows, row => row.x)
   ys = span(rows, row => row.y)
   layers = span(rows, row => row.layer)
@@ -86,14 +178,24 @@ pub fn parse(text: Str) -> Deposit {
   check_columns(rows, xs, ys, layers.last)
 
   grid = Grid { width: xs.size(), length: ys.size(), layers: layers.size() }
+  origin = Cell { x: xs.first, y: ys.first, layer: layers.first }
+  Deposit { grid, origin, rocks: place_rocks(rows, grid, origin), rows: proof_only(in_file_order) }
+}
+
+fn place_rocks(rows: [Row], grid: Grid, origin: Cell) -> List<Rock> {
+  proved require are_apart(rows)
+  claim if succeeds { is_laid_out(rows, grid, origin, result) }
+
   var rocks = List.filled(grid.cell_count(), air), total_mass = 0
-  for row in rows {
+  for at, row in rows {
+    invariant is_laid_out(rows[..at], grid, origin, rocks)
+
     rock = row.rock()
     total_mass += rock.mass
     if total_mass > units.max_tonnes * units.kilograms_per_tonne { fail DepositError.too_heavy }
-    cell = Cell { x: row.x - xs.first, y: row.y - ys.first, layer: row.layer - layers.first }
+    cell = Cell { x: row.x - origin.x, y: row.y - origin.y, layer: row.layer - origin.layer }
     rocks[grid.index(cell)] = rock
   }
 
-  Deposit { grid, origin: Cell { x: xs.first, y: ys.first, layer: layers.first }, rocks }
+  rocks
 }
