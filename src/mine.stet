@@ -1,7 +1,7 @@
 // The ground as the planner sees it: each block's value, what lies above it, and what may not be
 // touched. Lists that have an item for each block are all indexed by `Grid.index`.
 import ./area { Area }
-import ./deposit { Deposit }
+import ./deposit { Deposit, Row }
 import ./economics { Economics, TooValuable, max_cents }
 import ./grid { Cell, Grid, Offset }
 import ./slope { Slope }
@@ -31,8 +31,23 @@ pub type Mine {
   pub readonly protected: List<Area>,
   pub readonly cone_floor: List<Offset>,
   pub readonly steps: List<Offset>,
+  pub readonly rows: ProofOnly<List<Row>>,  // These are the block model's.
 } where blocks.size == grid.cell_count()
   claim @slope.is_floor(@cone_floor, @grid)
+  // Each row is the block at its own coordinates, and no other block weighs or earns anything.
+  claim deposit.are_apart(@rows) and is_laid_out(@rows, @grid, @origin, @blocks)
+
+spec fn is_laid_out(rows: [Row], grid: Grid, origin: Cell, blocks: [Block]) -> Bool {
+  blocks.size == grid.cell_count()
+    and (every row in rows {
+      row.is_inside(grid, origin)
+        and blocks[row.index(grid, origin)].mass == row.kilograms()
+        and blocks[row.index(grid, origin)].kind is not :outside
+    })
+    and every index, block in blocks {
+      (block.mass == 0 and block.value == 0) or any row in rows { row.index(grid, origin) == index }
+    }
+}
 
 pub type AreaOffGrid { area: Area }
 
@@ -47,6 +62,12 @@ pub fn Mine.new(
   protected: [Area],
   edges: Edges,
 ) -> Mine {
+  claim if succeeds {
+    identical(result.rows, deposit.rows)
+      and result.protected == protected
+      and identical(result.slope, slope)
+  }
+
   // Such an area is most likely in the wrong units, and the ground that was meant has no
   // protection.
   if protected.first_where(area => not overlaps(area, deposit)) is some(area) {
@@ -57,14 +78,27 @@ pub fn Mine.new(
   origin = Cell { ..deposit.origin, x: deposit.origin.x - 1, y: deposit.origin.y - 1 }
   var blocks = List<Block>(), turnover = 0
   for index in 0..grid.cell_count() {
+    invariant blocks.size == index
+    invariant every done in 0..index { stands_for(blocks[done], grid.cell(done), deposit) }
+
     block = block_at(grid.cell(index), deposit, economics, edges)
     turnover += block.value.abs()
     if turnover > max_cents { fail TooValuable {} }
     blocks.push(block)
   }
 
+  proof border_moves_no_row(deposit, grid, origin, blocks)
   cone_floor = slope.cone_floor(grid)
-  Mine { grid, origin, blocks, slope, protected, cone_floor, steps: slope.steps(cone_floor) }
+  Mine {
+    grid,
+    origin,
+    blocks,
+    slope,
+    protected,
+    cone_floor,
+    steps: slope.steps(cone_floor),
+    rows: deposit.rows,
+  }
 }
 
 fn overlaps(area: Area, deposit: Deposit) -> Bool {
@@ -76,6 +110,8 @@ fn overlaps(area: Area, deposit: Deposit) -> Bool {
 
 // The border has ground wherever the model's nearest column has.
 fn block_at(cell: Cell, deposit: Deposit, economics: Economics, edges: Edges) -> Block {
+  claim if succeeds { stands_for(result, cell, deposit) }
+
   own = Cell { ..cell, x: cell.x - 1, y: cell.y - 1 }
   nearest = Cell {
     ..cell,
@@ -92,6 +128,25 @@ fn block_at(cell: Cell, deposit: Deposit, economics: Economics, edges: Edges) ->
   appraisal = economics.appraise(rock)
   kind: Kind = if appraisal.is_ore { :ore } else { :waste }
   Block { kind, mass: rock.mass, grade: rock.grade, value: appraisal.value }
+}
+
+// Whether the block is the deposit's rock one column in from this cell, or else is in the border.
+spec fn stands_for(block: Block, cell: Cell, deposit: Deposit) -> Bool {
+  is_border = not (1 <= cell.x <= deposit.grid.width
+    and 1 <= cell.y <= deposit.grid.length
+    and 0 <= cell.layer < deposit.grid.layers)
+  if is_border { return block.mass == 0 and block.value == 0 }
+  rock = deposit.rocks[deposit.grid.index(Cell { ..cell, x: cell.x - 1, y: cell.y - 1 })]
+  block.mass == rock.mass and block.kind is not :outside and (block.mass > 0 or block.value == 0)
+}
+
+proof fn border_moves_no_row(deposit: Deposit, grid: Grid, origin: Cell, blocks: [Block]) {
+  require grid.width == deposit.grid.width + 2, grid.length == deposit.grid.length + 2
+  require grid.layers == deposit.grid.layers, origin.layer == deposit.origin.layer
+  require origin.x == deposit.origin.x - 1, origin.y == deposit.origin.y - 1
+  require blocks.size == grid.cell_count()
+  require every index, block in blocks { stands_for(block, grid.cell(index), deposit) }
+  claim is_laid_out(deposit.rows, grid, origin, blocks)
 }
 
 // The cell in the block model's own coordinates.
