@@ -4,6 +4,7 @@ import ./capacities { Capacities }
 import ./feed_audit
 import ./mine { Mine }
 import ./pit
+import ./row_rules
 import ./rules { dug_blocks, is_off_limits, lies_above }
 import ./schedule
 import ./sequence
@@ -27,6 +28,11 @@ pub fn make(mine: Mine, capacities: Capacities) -> List<Int> {
     }
   }
 
+  // The same holds of the block model's rows, by their own coordinates and weights.
+  claim if succeeds { row_rules.keeps_slope(mine, result) }
+  claim if succeeds { row_rules.spares_protected(mine, result) }
+  claim if succeeds { row_rules.keeps_capacities(mine, result, capacities) }
+
   // The plan never loses money.
   claim if succeeds { rules.profit(mine, dug_blocks(result)) >= 0 }
 
@@ -44,6 +50,10 @@ pub fn make(mine: Mine, capacities: Capacities) -> List<Int> {
   if not feed_audit.is_plant_fed(mine, years, capacities) {
     panic("a year has room for ore that's dug later")
   }
+
+  proof row_rules.slope_follows(mine, years)
+  proof row_rules.protection_follows(mine, years)
+  proof row_rules.capacities_follow(mine, years, capacities)
 
   // Digging nothing is always allowed.
   spec nothing = years.map(_ => false)
