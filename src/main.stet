@@ -12,6 +12,7 @@ import ./maps
 import ./mine { Mine }
 import ./plan
 import ./report
+import ./rules
 import ./slope { BlockSize, Degrees, Slope }
 
 // Finds the most profitable open pit in a phosphate deposit, and the year to dig each block.
@@ -50,13 +51,44 @@ Options is cli.Cli {
 // The ways that a run can fail. Each one holds the message for the user.
 type Failure = no_schedule(Text) | bad_input(Text) | write_failed(Text)
 
+// All that's ever saved is the digging order of an audited plan, for the mine that was read and the
+// capacities that were asked for.
+claim before save_plan(_, text) {
+  any read_mine(options) returned mine {
+    any plan.make(planned, capacities) returned years {
+      identical(planned, mine)
+        and capacities.digging == options.dig
+        and capacities.plant == options.plant
+        and rules.keeps_slope(mine, years)
+        and text == dig_list.csv_text(mine, years)
+    }
+  }
+}
+
+claim never uses files except [files.read, save_plan]
+
 fn read_deposit(file: cli.FileOrDash) -> deposit.Deposit {
+  claim if succeeds {
+    any io.Reader.read_all returned bytes {
+      bytes.utf8() is some(text) and identical(result.rows, deposit.read_rows(text))
+    }
+  }
+
   bytes = io.reader_or_stdin(file.path()).read_all() catch e { fail Failure.bad_input("{e}") }
   text = bytes.utf8() else fail Failure.bad_input("{file.text()}: it isn't UTF-8 text")
   deposit.parse(text) catch e { fail Failure.bad_input("{file.text()}: {e}") }
 }
 
 fn read_mine(options: Options) -> Mine {
+  claim if succeeds {
+    any read_deposit returned ground { identical(result.rows, ground.rows) }
+  }
+
+  claim if succeeds { result.protected == options.protect }
+  claim if succeeds {
+    identical(result.slope, Slope(options.slope, options.block_size))
+  }
+
   ground = read_deposit(options.blocks)
   prices = Economics {
     price: options.price,
@@ -95,6 +127,10 @@ fn report_text(mine: Mine, years: [Int], capacities: Capacities, with_maps: Bool
   sections.join("\n")
 }
 
+fn save_plan(path: Path, text: Str) {
+  io.save_or_print(path, add => add(text)) catch e { fail Failure.write_failed("{e}") }
+}
+
 fn run(options: Options) {
   check_output(options)
   mine = read_mine(options)
@@ -102,11 +138,7 @@ fn run(options: Options) {
   years = plan.make(mine, capacities) catch e { fail Failure.no_schedule("{e}") }
 
   // The file goes first, so that it's saved even if the report's reader stops early.
-  if options.out is some(out) {
-    io.save_or_print(out.path(), add => add(dig_list.csv_text(mine, years))) catch e {
-      fail Failure.write_failed("{e}")
-    }
-  }
+  if options.out is some(out) { save_plan(out.path(), dig_list.csv_text(mine, years)) }
 
   io.with_stdout(add => add(report_text(mine, years, capacities, not options.no_maps))) catch e {
     fail Failure.write_failed("the output is incomplete: {e}")
