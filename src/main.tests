@@ -142,6 +142,10 @@ data SavedBlock { year: Int, x: Int, y: Int, layer: Int, tonnes: Int, grade: Int
 
 SavedBlock is csv.Csv
 
+fn saved_blocks() -> List<SavedBlock> {
+  csv.decode<SavedBlock>(read_file("plan.csv") else panic("it was saved"), ',')
+}
+
 test "the saved plan can be dug row by row, and digs no block twice" (seed: u64) with scenarios {
   world = worlds.World {
     ..random_world(seed, 6, 5, 4),
@@ -153,7 +157,7 @@ test "the saved plan can be dug row by row, and digs no block twice" (seed: u64)
   with_tool(() => {
     command = "- {usual} --open-edges --protect 2,2 --dig 20 --plant 9 -o plan.csv"
     expect run_command(command, input: world.csv()).exit_code == 0
-    saved = csv.decode<SavedBlock>(read_file("plan.csv") else panic("it was saved"), ',')
+    saved = saved_blocks()
     expect saved.map(block => block.year).is_sorted()
 
     var left = world.rock()
@@ -174,5 +178,49 @@ test "the saved plan can be dug row by row, and digs no block twice" (seed: u64)
     for _, blocks in saved.group_by(block => block.year) {
       expect blocks.sum(block => block.tonnes) <= 20
     }
+  })
+}
+
+// The tonnes dug, of waste and of ore, in each line of the report that begins with a year.
+fn printed_tonnes(report: Str) -> List<List<Int>> {
+  report.lines().filter_map(line => {
+    cells = line.words().list()
+    _ = try (try cells.first()).to_int()
+    cells[1..4].filter_map(cell => cell.to_int())
+  })
+}
+
+test "wherever the grid begins, the plan is the same, and the table adds up its rows" (
+  seed: u64,
+  shift: [i16; 3],
+) with scenarios {
+  world = random_world(seed, 6, 5, 4)
+  (dx, dy, down) = (Int(shift[0]), Int(shift[1]), Int(shift[2]))
+  shifted = worlds.World {
+    rows: world.rows.map(row => Row {
+      ..row,
+      x: row.x + dx,
+      y: row.y + dy,
+      layer: row.layer + down,
+    }),
+  }
+
+  edges = if world.has_open_edges { "--open-edges" } else { "" }
+  command = "- {usual} {edges} --dig 12 --plant 0 --plant 6 --no-maps -o plan.csv"
+  with_tool(() => {
+    report = run_command("{command} --protect=1..2,4", input: world.csv()).stdout
+    saved = saved_blocks()
+    expect run_command("{command} --protect={1 + dx}..{2 + dx},{4 + dy}", input: shifted.csv())
+      == CommandResult { stdout: report }
+    expect saved_blocks() == saved.map(block => {
+      SavedBlock { ..block, x: block.x + dx, y: block.y + dy, layer: block.layer + down }
+    })
+
+    expect printed_tonnes(report) == List.filled_by(saved.last()?.year else 0, earlier => {
+      blocks = saved.filter(block => block.year == earlier + 1)
+      waste = blocks.sum(block => if block.grade > 5 { 0 } else { block.tonnes })
+      dug = blocks.sum(block => block.tonnes)
+      copy [dug, waste, dug - waste][..]
+    })
   })
 }

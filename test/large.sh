@@ -44,3 +44,11 @@ awk -F, '
     }
   }
 ' blocks.csv plan.csv
+
+# With very uneven blocks and too little digging, it takes several rounds to bring ore forward. The
+# program audits its own plan, so this only has to succeed.
+awk -F, -v OFS=, 'BEGIN { srand(2) } NR > 1 { $4 = int(1 + rand() * rand() * 20000) } { print }' \
+  blocks.csv > uneven.csv
+"$PROGRAM" uneven.csv --block-size 25x25x5 --slope 40 --price 220 --recovery 80 \
+  --mining-cost 3 --processing-cost 14 --dig 20000000 --plant 5000000 --no-maps > report.txt
+grep -q '^Total' report.txt
