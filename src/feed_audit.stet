@@ -82,6 +82,7 @@ fn is_dug_in_time(
 
   var end = years[ore], blocks: List<Int> = [ore], mass: Int = mine.blocks[ore].mass
   loop {
+    // These blocks would have to be dug with the ore, in any year before `end`.
     invariant 1 <= end <= years[ore] and is_in_cut(mine, years, ore, end - 1, blocks)
     invariant mass == weight(mine, blocks)
     invariant every year in end..years[ore] { is_out_of_reach(mine, years, capacities, ore, year) }
@@ -129,8 +130,6 @@ fn is_part_of_cut(mine: Mine, years: [Int], target: Int, year: Int, blocks: [Int
   claim if result { is_in_cut(mine, years, target, year, blocks) }
 
   for at, block in blocks {
-    invariant is_in_cut(mine, years, target, year, blocks[..at])
-
     if not (0 <= block < years.size and years[block] > year) { return false }
     if at > 0 and blocks[at - 1] >= block { return false }
     if block != target and not audit.is_above(mine, block, target) { return false }
@@ -177,7 +176,6 @@ proof fn no_room(
       not keeps_capacities(mine, other, capacities)
     }
   } by {
-    prove every block in blocks { other[block] == year }
     digging_grows(mine, years, other, year, blocks, years.size)
     digging_grows(mine, years, other, year, [ore], years.size)
     ore_grows(mine, years, other, year, ore, years.size)

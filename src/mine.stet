@@ -79,7 +79,6 @@ pub fn Mine.new(
   var blocks = List<Block>(), turnover = 0
   for index in 0..grid.cell_count() {
     invariant blocks.size == index
-    invariant every done in 0..index { stands_for(blocks[done], grid.cell(done), deposit) }
 
     block = block_at(grid.cell(index), deposit, economics, edges)
     turnover += block.value.abs()

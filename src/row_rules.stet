@@ -78,8 +78,6 @@ pub spec fn keeps_capacities(mine: Mine, years: [Int], capacities: Capacities) -
 pub proof fn slope_follows(mine: Mine, years: [Int]) {
   require rules.keeps_slope(mine, years)
   claim keeps_slope(mine, years)
-
-  each_row_is_a_block(mine)
 }
 
 pub proof fn protection_follows(mine: Mine, years: [Int]) {
@@ -87,7 +85,6 @@ pub proof fn protection_follows(mine: Mine, years: [Int]) {
   claim spares_protected(mine, years)
 
   each_row_is_a_block(mine)
-  slope_follows(mine, years)
 }
 
 pub proof fn capacities_follow(mine: Mine, years: [Int], capacities: Capacities) {
@@ -102,6 +99,8 @@ pub proof fn capacities_follow(mine: Mine, years: [Int], capacities: Capacities)
     }
   } by {
     rows_weigh_no_more(mine, years, year, false)
+
+    // The same goes for the ore alone.
     rows_weigh_no_more(mine, years, year, true)
   }
 }
@@ -115,7 +114,6 @@ proof fn rows_weigh_no_more(mine: Mine, years: [Int], year: Int, only_ore: Bool)
       mass_dug(mine.blocks, years, year, years.size)
     }
 
-  each_row_is_a_block(mine)
   amounts = range_list(0, years.size).map(block => {
     if years[block] == year and (mine.blocks[block].kind is :ore or not only_ore) {
       Int(mine.blocks[block].mass)
@@ -144,5 +142,4 @@ proof fn some_weigh_no_more(amounts: [Int], picks: [Int]) {
   rest = amounts.with_item_at(last, 0)
   earlier = picks[..picks.size - 1]
   some_weigh_no_more(rest, earlier)
-  prove earlier.sum(at => rest.get(at) else 0) == earlier.sum(at => amounts.get(at) else 0)
 }

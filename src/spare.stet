@@ -12,19 +12,8 @@ fn Series.new(numbers: [Int]) -> Series {
 
   var last_larger = List<Int>()
   for at, number in numbers {
-    invariant last_larger.size == at
-    invariant every done in 0..at {
-      -1 <= last_larger[done] < done
-        and every between in last_larger[done] + 1..done { numbers[between] <= numbers[done] }
-    }
-
     var earlier = at - 1
-    while earlier >= 0 and numbers[earlier] <= number {
-      invariant -1 <= earlier < at
-      invariant every between in earlier + 1..at { numbers[between] <= number }
-
-      earlier = last_larger[earlier]
-    }
+    while earlier >= 0 and numbers[earlier] <= number { earlier = last_larger[earlier] }
 
     last_larger.push(earlier)
   }
@@ -85,9 +74,6 @@ pub fn Spare.latest_year_with(self, ore: Int, digging: Int, end: Int) -> Int {
 
   var at = end - 2
   loop {
-    invariant -1 <= at <= end - 2
-    invariant every year in at + 2..end { @for_ore_in(year) < ore or @digging_in(year) < digging }
-
     with_ore_room = @for_ore.last_with(ore, at)
     at = @digging.last_with(digging, with_ore_room)
     if at == with_ore_room { return at + 1 }
