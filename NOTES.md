@@ -8,6 +8,8 @@
   top down. Otherwise a pit could only deepen by one layer a year.
 - **What does "keep the plant fed" ask for when digging can't keep up?** We feed it as early as we
   can, and report each shortfall. There is no stockpile, and money isn't discounted.
+- **Must a plan be found whenever one exists?** If a capacity falls below a block's weight in later
+  years, we don't hurry that block, and may exit with 1 although another order would have worked.
 
 ## Rules that must always hold
 1. No block is dug before all the blocks that the slope rule puts above it.
@@ -15,13 +17,19 @@
 3. No year digs more than its digging capacity, or sends the plant more than it can take.
 4. Ground under a protected area is never touched, nor is anything that depends on removing it.
 5. No other pit that keeps the slope and the protected areas earns more.
-6. The plant isn't left short because stripping that could have been done earlier was put off.
+6. The plant isn't left short because stripping that could have been done earlier was put off, or
+   while the year has the digging to spare for later ore and all that covers it.
+
+Rules 1 and 2 also hold of the saved order, line by line. All of them are about the finished plan,
+and the block model's rows with their own coordinates and weights.
 
 ## Other rules that a user would notice
 - Ground that only breaks even is left where it is.
 - Cuts with the least waste in them go first, and between equals the richer ore.
 - Waste is dug as late as the plant's feed allows. So a year whose plant is short may still show
-  spare digging, where a cut that it couldn't finish was left to the next year.
+  spare digging, where that's too little to finish any cut.
+- Where spare digging is enough for a later cut, that cut goes ahead of its turn. For this, an
+  earlier year counts as full if it has no room for the pit's heaviest block of waste.
 - A block is dug whole, within one year, so a full year can be up to one block under its capacity.
 - Weights are rounded to the kilogram, grades to 0.0001% and each block's value to the cent. The
   tables show whole tonnes, so their rows may not add up exactly.
