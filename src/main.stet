@@ -65,6 +65,10 @@ claim before save_plan(_, text) {
   }
 }
 
+claim before read_mine(options) {
+  any cli.read<Options>(_, _, _, _, _) returned given { identical(options, given) }
+}
+
 claim never uses files except [files.read, save_plan]
 
 fn read_deposit(file: cli.FileOrDash) -> deposit.Deposit {
