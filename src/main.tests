@@ -131,6 +131,15 @@ test "--out never replaces the block model, and a failure to save exits with 3" 
   })
 }
 
+test "--out doesn't replace a block model that comes on standard input" with scenarios {
+  with_tool(() => {
+    bed = read_file("bed.csv") else panic("every test has it")
+    expect run_command("- {roomy} -o bed.csv", input: bed)
+      == refusal("--out would overwrite the block model")
+    expect read_file("bed.csv") == bed
+  })
+}
+
 test "whatever fails, the saved plan is the old one or the new one" with scenarios {
   with_tool(() => {
     write_file("plan.csv", "an earlier plan")
