@@ -140,6 +140,22 @@ test "--out doesn't replace a block model that comes on standard input" with sce
   })
 }
 
+test "however the block model arrives, --out replaces any file but one that holds it" (seed: u64)
+    with scenarios {
+  blocks = random_world(seed, 3, 2, 3).csv()
+  same_size = blocks.upper_ascii()
+  (input, out) = (each("-", "model.csv", "copy.csv"), each("model.csv", "./copy.csv", "other.csv"))
+  with_tool(() => {
+    write_file("model.csv", blocks)
+    write_file("copy.csv", blocks)
+    write_file("other.csv", same_size)
+    result = run_command("{input} {roomy} -o {out}", input: blocks)
+    expect read_file("model.csv") == blocks and read_file("copy.csv") == blocks
+    expect result.exit_code == if out == "other.csv" { 0 } else { 2 }
+    expect (read_file("other.csv") == same_size) == (out != "other.csv")
+  })
+}
+
 test "whatever fails, the saved plan is the old one or the new one" with scenarios {
   with_tool(() => {
     write_file("plan.csv", "an earlier plan")

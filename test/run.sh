@@ -22,3 +22,16 @@ code=0
 "$PROGRAM" missing.csv $options 2> err || code=$?
 [ "$code" = 2 ]
 grep -q 'no such file' err
+
+# No way of passing the block model lets --out replace it.
+ln dipping-bed.csv hard-link.csv
+ln -s dipping-bed.csv link.csv
+for out in dipping-bed.csv hard-link.csv link.csv; do
+  for command in '"$PROGRAM" dipping-bed.csv' '< dipping-bed.csv "$PROGRAM" -' \
+    'cat dipping-bed.csv | "$PROGRAM" -' 'cat dipping-bed.csv | "$PROGRAM" /dev/stdin'; do
+    code=0
+    eval "$command" '$options --out "$out"' > report.txt 2> err || code=$?
+    cmp "$out" "$project/examples/dipping-bed.csv"
+    [ "$code" = 2 ]
+  done
+done
