@@ -41,4 +41,5 @@ and the block model's rows with their own coordinates and weights.
 - Ore that's left for several reasons is counted under the first of: protected, needs protected
   ground removed, near the edge, too poor, too costly to uncover.
 - A layer with no digging and no ore has no map.
-- `--out` replaces its file all at once, and refuses to name the block model.
+- `--out` replaces its file all at once. It refuses a file with the very bytes of the block model,
+  even if that came through a pipe. It can't recognize one that was filtered on the way.

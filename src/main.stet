@@ -71,7 +71,7 @@ claim before read_mine(options) {
 
 claim never uses files except [files.read, save_plan]
 
-fn read_deposit(file: cli.FileOrDash) -> deposit.Deposit {
+fn read_deposit(file: cli.FileOrDash, out: cli.File?) -> deposit.Deposit {
   claim if succeeds {
     any io.Reader.read_all returned bytes {
       bytes.utf8() is some(text) and identical(result.rows, deposit.read_rows(text))
@@ -80,7 +80,9 @@ fn read_deposit(file: cli.FileOrDash) -> deposit.Deposit {
 
   bytes = io.reader_or_stdin(file.path()).read_all() catch e { fail Failure.bad_input("{e}") }
   text = bytes.utf8() else fail Failure.bad_input("{file.text()}: it isn't UTF-8 text")
-  deposit.parse(text) catch e { fail Failure.bad_input("{file.text()}: {e}") }
+  ground = deposit.parse(text) catch e { fail Failure.bad_input("{file.text()}: {e}") }
+  if out is some(plan_file) { check_output(plan_file.path(), file.path(), bytes) }
+  ground
 }
 
 fn read_mine(options: Options) -> Mine {
@@ -93,7 +95,7 @@ fn read_mine(options: Options) -> Mine {
     identical(result.slope, Slope(options.slope, options.block_size))
   }
 
-  ground = read_deposit(options.blocks)
+  ground = read_deposit(options.blocks, options.out)
   prices = Economics {
     price: options.price,
     mining_cost: options.mining_cost,
@@ -114,13 +116,19 @@ fn read_mine(options: Options) -> Mine {
   }
 }
 
-fn check_output(options: Options) {
-  input = options.blocks.path() else return
-  out = options.out else return
-  is_input = io.is_same_file(input, out.path()) catch e { fail Failure.bad_input("{e}") }
+fn check_output(out: Path, input: Path?, model: [u8]) {
+  is_input = is_block_model(out, input, model) catch e { fail Failure.bad_input("{e}") }
   if is_input {
     fail Failure.bad_input("--out would overwrite the block model")
   }
+}
+
+fn is_block_model(file: Path, input: Path?, model: [u8]) -> Bool {
+  if input is some(path) and io.is_same_file(path, file) { return true }
+
+  // A pipe doesn't tell which file the model came from, so we also go by what this one holds.
+  stat = io.stat(file) else return false
+  stat.kind is :file and stat.size == model.size and io.read(file) == model
 }
 
 fn report_text(mine: Mine, years: [Int], capacities: Capacities, with_maps: Bool) -> Text {
@@ -136,7 +144,6 @@ fn save_plan(path: Path, text: Str) {
 }
 
 fn run(options: Options) {
-  check_output(options)
   mine = read_mine(options)
   capacities = Capacities { digging: options.dig, plant: options.plant }
   years = plan.make(mine, capacities) catch e { fail Failure.no_schedule("{e}") }
