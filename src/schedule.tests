@@ -59,6 +59,12 @@ test "a block that no later year can take is named" {
   }
 }
 
+test "a block that only the first year can take is dug then" {
+  var world = section(["98"])
+  world.rows[0].tonnes = 5
+  expect yearly_tonnes(world, Capacities { digging: [10, 5], plant: [10] }) == [(10, 0), (5, 0)]
+}
+
 type Capacity = Int where 4 <= it <= 60
 
 test "postponing moves only waste, and only to later years" (
