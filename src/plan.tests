@@ -1,4 +1,5 @@
-import ./worlds { random_world }
+import random
+import ./worlds { World, random_world }
 
 // No block of a random world weighs more than 4 t.
 type Capacity = Int where 4 <= it <= 60
@@ -30,4 +31,62 @@ test "a plan is always found, and keeps the rules as the model reads them" (
     expect rows.sum(row => row.tonnes) <= if year == 1 { Int(first_year[0]) } else { digging }
     expect ore.sum(row => row.tonnes) <= if year == 1 { Int(first_year[1]) } else { plant }
   }
+}
+
+// Some of its blocks weigh 8 t or more.
+fn with_heavy_blocks(edit rng: random.Rng) -> World {
+  var world = random_world(u64(rng.below(1 << 48)), 6, 2, 4)
+  for edit row in world.rows {
+    if rng.below(10) == 0 { row.tonnes = 8 + rng.below(8) }
+  }
+
+  world
+}
+
+fn pit_rows(world: World) -> List<worlds.Row> {
+  mine = world.mine()
+  in_pit = pit.find(mine)
+  world.rock().filter(row => in_pit[row.index(mine)])
+}
+
+test "a plan is found if one year has room for all that later ones can't take, and its cover" (
+  seed: u64,
+) {
+  var rng = random.new(seed)
+  world = with_heavy_blocks(edit rng)
+  (digging, plant) = (4 + rng.below(12), 4 + rng.below(12))
+  rows = pit_rows(world)
+  heavy = rows.filter(row => row.tonnes > digging or (row.is_ore() and row.tonnes > plant))
+  urgent = rows.filter(row => heavy.any(lower => lower == row or world.is_above(row, lower)))
+  var capacities = Capacities {
+    digging: [urgent.sum(row => row.tonnes), digging],
+    plant: [urgent.sum(row => if row.is_ore() { row.tonnes } else { 0 }), plant],
+  }
+
+  for _ in 0..rng.below(3) {
+    capacities.digging.insert(0, rng.below(12))
+    capacities.plant.insert(0, rng.below(12))
+  }
+
+  expect make(world.mine(), capacities).any(year => year > 0) == not rows.is_empty()
+}
+
+test "a pit is called impossible just when it has a block that no year could take" (seed: u64) {
+  var rng = random.new(seed)
+  world = with_heavy_blocks(edit rng)
+  capacities = Capacities {
+    digging: List.filled_by(3, _ => rng.below(20)),
+    plant: List.filled_by(3, _ => rng.below(20)),
+  }
+
+  is_impossible = pit_rows(world).any(row => [0, 1, 2].all(at => {
+    row.tonnes > capacities.digging[at] or (row.is_ore() and row.tonnes > capacities.plant[at])
+  }))
+
+  _ = make(world.mine(), capacities) catch e {
+    expect "{e}".starts_with("the pit can't be finished") == is_impossible
+    return
+  }
+
+  expect not is_impossible
 }
