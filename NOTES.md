@@ -9,7 +9,8 @@
 - **What does "keep the plant fed" ask for when digging can't keep up?** We feed it as early as we
   can, and report each shortfall. There is no stockpile, and money isn't discounted.
 - **Must a plan be found whenever one exists?** If a capacity falls below a block's weight in later
-  years, we don't hurry that block, and may exit with 1 although another order would have worked.
+  years, that's a packing problem. We find a plan if one year has room for all such blocks and their
+  cover. Otherwise we may exit with 1 and "no way was found", although some order would have worked.
 
 ## Rules that must always hold
 1. No block is dug before all the blocks that the slope rule puts above it.
@@ -26,6 +27,8 @@ and the block model's rows with their own coordinates and weights.
 ## Other rules that a user would notice
 - Ground that only breaks even is left where it is.
 - Cuts with the least waste in them go first, and between equals the richer ore.
+- Blocks that later years can't take are hurried only if the usual order would strand one.
+- A pit is said to be one that "can't be finished" only if it has a block that no year could take.
 - Waste is dug as late as the plant's feed allows. So a year whose plant is short may still show
   spare digging, where that's too little to finish any cut.
 - Where spare digging is enough for a later cut, that cut goes ahead of its turn. For this, an

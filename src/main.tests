@@ -91,6 +91,16 @@ test "a pit that can't be scheduled exits with 1" with scenarios {
   })
 }
 
+test "a pit that might be finished in some other order isn't called impossible" with scenarios {
+  message =
+    "openpit: no way was found to finish the pit: the block at x 2, y 1, layer 2 weighs 10 t, "
+      + "which is more than the digging capacity from year 2 on\n"
+  with_tool(() => {
+    expect run_command("bed.csv {usual} --open-edges --dig 30 --dig 0 --plant 30")
+      == CommandResult { exit_code: 1, stderr: message }
+  })
+}
+
 test "a bad block model is refused, with the place of the mistake" with scenarios {
   with_tool(() => {
     expect run_command("none.csv {roomy}") == refusal(`"none.csv": no such file or folder`)

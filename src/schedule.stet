@@ -4,20 +4,27 @@ import ./capacities { Capacities }
 import ./feed
 import ./grid { Cell }
 import ./min_tree { MinTree }
-import ./mine { Mine }
+import ./mine { Block, Mine }
 import ./units { Kilograms }
 
 // The year of a block that stays in the ground.
 pub const not_dug = 0
 
-// A block is dug whole, so one that outweighs a year's capacity stops the mine.
-pub data BlockTooHeavy { name: Cell, mass: Kilograms, limit: Limit, year: Int }
+// A block is dug whole, so one that outweighs a year's capacity stops the mine. If an earlier
+// year could have taken it, there may be a plan that we didn't find.
+pub data BlockTooHeavy { name: Cell, mass: Kilograms, limit: Limit, year: Int, fits_earlier: Bool }
 
 pub type Limit = digging | plant
 
 BlockTooHeavy is Shown {
   fn text(self) -> Text {
-    "the pit can't be finished: the block at {@name} weighs {units.exact_tonnes_text(@mass)} t, "
+    verdict = if @fits_earlier {
+      "no way was found to finish the pit"
+    } else {
+      "the pit can't be finished"
+    }
+
+    "{verdict}: the block at {@name} weighs {units.exact_tonnes_text(@mass)} t, "
       + "which is more than the {@limit.name} capacity from year {@year} on"
   }
 }
@@ -61,8 +68,11 @@ fn Uncovered.dig(edit self, mine: Mine, block: Int, turn: Int) {
   })
 }
 
-fn Uncovered.next_turn(self, digging_room: Kilograms, plant_room: Kilograms) -> Int? {
-  @ore.first_at_most(min(digging_room, plant_room)) else @waste.first_at_most(digging_room)
+// Ore goes before waste, except that the first `hurried` turns go before all the others.
+fn Uncovered.next_turn(self, digging_room: Kilograms, plant_room: Kilograms, hurried: Int) -> Int? {
+  waste = @waste.first_at_most(digging_room)
+  ore = @ore.first_at_most(min(digging_room, plant_room)) else return waste
+  if waste is some(turn) and turn < hurried <= ore { turn } else { ore }
 }
 
 // Returns each block's year. `order` has the pit's blocks, each after all those above it.
@@ -76,14 +86,55 @@ pub fn assign_years(mine: Mine, order: [Int], capacities: Capacities) -> List<In
   }
 }
 
+// If the usual order leaves a block until no year can take it, we hurry all such blocks and their
+// cover. That's a last resort, since the plant may have to wait for them.
 fn earliest_years(mine: Mine, order: [Int], capacities: Capacities) -> List<Int> {
+  if order.first_where(block => not fits_some_year(mine.blocks[block], capacities)) is some(block) {
+    fail too_heavy(mine, block, capacities)
+  }
+
+  fill_years(mine, order, capacities, hurried: 0) catch _ {
+    is_urgent = cannot_wait(mine, order, capacities)
+    urgent_first = order.sorted_by(block => not is_urgent[block])
+    fill_years(mine, urgent_first, capacities, hurried: is_urgent.count(flag => flag))
+  }
+}
+
+fn fits(block: Block, capacities: Capacities, year: Int) -> Bool {
+  block.mass <= capacities.digging_in(year) and block.ore_mass() <= capacities.plant_in(year)
+}
+
+fn fits_some_year(block: Block, capacities: Capacities) -> Bool {
+  for year in reverse 1..=capacities.steady_year() {
+    if fits(block, capacities, year) { return true }
+  }
+
+  false
+}
+
+// Flags the pit's blocks that are too heavy for the steady years, and all that's above them.
+fn cannot_wait(mine: Mine, order: [Int], capacities: Capacities) -> List<Bool> {
+  var flags = List.filled(mine.blocks.size, false)
+  for block in reverse order {
+    if not flags[block] and fits(mine.blocks[block], capacities, capacities.steady_year()) {
+      continue
+    }
+
+    flags[block] = true
+    mine.each_above(block, above => flags[above] = true)
+  }
+
+  flags
+}
+
+fn fill_years(mine: Mine, order: [Int], capacities: Capacities, hurried: Int) -> List<Int> {
   var years = List.filled(mine.blocks.size, not_dug), uncovered = Uncovered(mine, order)
   var year = 0, blocks_left = order.size
   while blocks_left > 0 {
     year += 1
     left_at_start = blocks_left
     var digging_room = capacities.digging_in(year), plant_room = capacities.plant_in(year)
-    while uncovered.next_turn(digging_room, plant_room) is some(turn) {
+    while uncovered.next_turn(digging_room, plant_room, hurried) is some(turn) {
       block = order[turn]
       uncovered.dig(mine, block, turn)
       years[block] = year
@@ -104,10 +155,11 @@ fn earliest_years(mine: Mine, order: [Int], capacities: Capacities) -> List<Int>
 fn too_heavy(mine: Mine, block: Int, capacities: Capacities) -> BlockTooHeavy {
   name = mine.name_of(mine.grid.cell(block))
   mass = mine.blocks[block].mass
+  fits_earlier = fits_some_year(mine.blocks[block], capacities)
   if mass > capacities.digging_in(capacities.steady_year()) {
-    BlockTooHeavy { name, mass, limit: :digging, year: capacities.digging.size }
+    BlockTooHeavy { name, mass, limit: :digging, year: capacities.digging.size, fits_earlier }
   } else {
-    BlockTooHeavy { name, mass, limit: :plant, year: capacities.plant.size }
+    BlockTooHeavy { name, mass, limit: :plant, year: capacities.plant.size, fits_earlier }
   }
 }
 
