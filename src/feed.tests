@@ -155,6 +155,12 @@ test "waste moves back to a year with spare digging, to make room for ore" {
   expect yearly_ore(world, Capacities { digging: [50], plant: [30] }) == [0, 30, 10]
 }
 
+test "a thick bed goes before a thin one that the digging can't keep up with" {
+  world = section(["...", "...", "99."] + List.filled(10, "..9"))
+  expect yearly_ore(World { ..world, angle: 90 }, Capacities { digging: [60], plant: [30] })
+    == [30, 30, 30, 30]
+}
+
 test "the largest capacity can go unused for ten thousand years" {
   world = section(["9".repeat(10_000)])
   capacities = Capacities { digging: [units.max_tonnes], plant: [10] }
