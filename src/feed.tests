@@ -161,6 +161,59 @@ test "a thick bed goes before a thin one that the digging can't keep up with" {
     == [30, 30, 30, 30]
 }
 
+// Some columns that each have this many blocks of waste over this many of ore.
+data Bed { columns: Int, cover: Int, thickness: Int }
+
+fn with_upright_walls(beds: [Bed]) -> World {
+  columns = beds.flat_map(bed => List.filled(bed.columns, bed))
+  depth = beds.map(bed => bed.cover + bed.thickness).max() else 0
+  var rows = List<Row>()
+  for at, bed in columns {
+    for layer in 1..=depth {
+      percent = if bed.cover < layer <= bed.cover + bed.thickness { 30 } else { 0 }
+      rows.push(Row { x: at + 1, y: 1, layer, tonnes: 10, percent })
+    }
+  }
+
+  World { rows, angle: 90 }
+}
+
+// Whether the digging keeps up with a full plant, if the beds are mined a column at a time in this
+// order. The capacities are in blocks.
+fn keeps_up(beds: [Bed], digging: Int, plant: Int) -> Bool {
+  var dug = 0, ore = 0
+  for bed in beds.flat_map(each_bed => List.filled(each_bed.columns, each_bed)) {
+    dug += bed.cover
+    for _ in 0..bed.thickness {
+      (dug, ore) = (dug + 1, ore + 1)
+      if dug > digging * ore.ceil_div(plant) { return false }
+    }
+  }
+
+  true
+}
+
+// Which cuts fill a year exactly is a packing problem, so the plan may lose one cut's cover to it.
+test "if either of two beds could go first and keep the plant full, the plan is within a cut of that" (
+  seed: u64,
+) {
+  var rng = random.new(seed)
+  for _ in 0..20 {
+    beds = List.filled_by(2, _ => {
+      Bed { columns: 1 + rng.below(6), cover: rng.below(7), thickness: 1 + rng.below(8) }
+    })
+
+    plant = 1 + rng.below(8)
+    digging = plant + rng.below(10)
+    if not [beds, beds.reversed()].any(order => keeps_up(order, digging, plant)) { continue }
+    capacities = Capacities { digging: [10 * digging], plant: [10 * plant] }
+    fed = yearly_ore(with_upright_walls(beds), capacities)
+    for year in 1..fed.size {
+      expect fed[..year].sum() / 10 >= year * plant - max(beds[0].cover, beds[1].cover)
+    }
+  }
+}
+
 test "the largest capacity can go unused for ten thousand years" {
   world = section(["9".repeat(10_000)])
   capacities = Capacities { digging: [units.max_tonnes], plant: [10] }
