@@ -6,8 +6,10 @@
   column, and is never dug. `--open-edges` gives the textbook reading.
 - **May a block be dug in the same year as one above it?** We say yes, and dig each year from the
   top down. Otherwise a pit could only deepen by one layer a year.
-- **What does "keep the plant fed" ask for when digging can't keep up?** We feed it as early as we
-  can, and report each shortfall. There is no stockpile, and money isn't discounted.
+- **What does "keep the plant fed" ask for when digging can't keep up?** We try two orders, keep the
+  one whose ore reaches the plant earlier on average, and report each shortfall. That may trade a
+  leaner first year for fuller ones after it, and a third order may do better. There is no
+  stockpile, and money isn't discounted.
 - **Must a plan be found whenever one exists?** If a capacity falls below a block's weight in later
   years, that's a packing problem. We find a plan if one year has room for all such blocks and their
   cover. Otherwise we may exit with 1 and "no way was found", although some order would have worked.
@@ -26,7 +28,8 @@ and the block model's rows with their own coordinates and weights.
 
 ## Other rules that a user would notice
 - Ground that only breaks even is left where it is.
-- Cuts with the least waste in them go first, and between equals the richer ore.
+- Cuts with the least waste in them go first, and between equals the richer ore. If that leaves the
+  plant short, the part of the pit with the most ore for its digging may go before the rest.
 - Blocks that later years can't take are hurried only if the usual order would strand one.
 - A pit is said to be one that "can't be finished" only if it has a block that no year could take.
 - Waste is dug as late as the plant's feed allows. So a year whose plant is short may still show

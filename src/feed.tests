@@ -161,6 +161,11 @@ test "a thick bed goes before a thin one that the digging can't keep up with" {
     == [30, 30, 30, 30]
 }
 
+test "the thicker bed goes first even if neither can do more than keep up" {
+  world = World { ..section(["....", "....", "999."] + List.filled(8, "...9")), angle: 90 }
+  expect yearly_ore(world, Capacities { digging: [110], plant: [80] }) == [80, 30]
+}
+
 // Some columns that each have this many blocks of waste over this many of ore.
 data Bed { columns: Int, cover: Int, thickness: Int }
 

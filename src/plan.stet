@@ -6,8 +6,8 @@ import ./mine { Mine }
 import ./pit
 import ./row_rules
 import ./rules { dug_blocks, is_off_limits, lies_above }
-import ./schedule
 import ./sequence
+import ./strategy
 
 // Returns each block's year, or `schedule.not_dug`.
 pub fn make(mine: Mine, capacities: Capacities) -> List<Int> {
@@ -38,7 +38,7 @@ pub fn make(mine: Mine, capacities: Capacities) -> List<Int> {
 
   in_pit = pit.find(mine)
   order = sequence.digging_order(mine, in_pit)
-  years = schedule.assign_years(mine, order, capacities)
+  years = strategy.best_years(mine, order, capacities)
 
   if years.map(year => year >= 1) != in_pit { panic("the schedule doesn't dig exactly the pit") }
   if not audit.is_within_slope(mine, years) { panic("the schedule breaks the slope rule") }

@@ -50,19 +50,22 @@ type Forest {
 }
 
 // Of the pits that earn the most, this is the smallest.
-pub fn solve(mine: Mine) -> Solution {
-  var forest = Forest(mine)
+pub fn solve(mine: Mine) -> Solution { solve_for(mine, block => mine.blocks[block].value) }
+
+// The same, if each block is worth what `value_of` says.
+pub fn solve_for(mine: Mine, value_of: fn(Int) -> Cents) -> Solution {
+  var forest = Forest(mine, value_of)
   while forest.take_rich_root() is some(root) { forest.advance(mine, root) }
   Solution { in_pit: forest.reached_by_money(mine), payments: forest.payments() }
 }
 
-fn Forest.new(mine: Mine) -> Forest {
+fn Forest.new(mine: Mine, value_of: fn(Int) -> Cents) -> Forest {
   var forest = Forest { nodes: [], label_counts: [0, 0], rich_roots: [], highest: 0 }
-  for index, block in mine.blocks {
+  for index in 0..mine.blocks.size {
     excess = if mine.is_untouchable(mine.grid.cell(index)) {
       untouchable_value
     } else {
-      block.value
+      value_of(index)
     }
 
     label = if excess > 0 { 1 } else { 0 }

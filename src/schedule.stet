@@ -77,8 +77,16 @@ fn Uncovered.next_turn(self, digging_room: Kilograms, plant_room: Kilograms, hur
 
 // Returns each block's year. `order` has the pit's blocks, each after all those above it.
 pub fn assign_years(mine: Mine, order: [Int], capacities: Capacities) -> List<Int> {
-  var years = earliest_years(mine, order, capacities)
+  refined(mine, order, capacities, earliest_years(mine, order, capacities))
+}
 
+// The plan with its waste postponed, and with no ore dug later.
+pub fn refined(
+  mine: Mine,
+  order: [Int],
+  capacities: Capacities,
+  take years: List<Int>,
+) -> List<Int> {
   // This ends because ore only ever moves to earlier years.
   loop {
     postpone_waste(mine, order, capacities, edit years)
@@ -88,7 +96,7 @@ pub fn assign_years(mine: Mine, order: [Int], capacities: Capacities) -> List<In
 
 // If the usual order leaves a block until no year can take it, we hurry all such blocks and their
 // cover. That's a last resort, since the plant may have to wait for them.
-fn earliest_years(mine: Mine, order: [Int], capacities: Capacities) -> List<Int> {
+pub fn earliest_years(mine: Mine, order: [Int], capacities: Capacities) -> List<Int> {
   if order.first_where(block => not fits_some_year(mine.blocks[block], capacities)) is some(block) {
     fail too_heavy(mine, block, capacities)
   }

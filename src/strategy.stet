@@ -1,0 +1,66 @@
+// Chooses which part of the pit goes first.
+//
+// The usual order looks one cut ahead, so it mines out a thin bed before it opens a thicker one
+// that lies deeper. If that leaves the plant short, we also try to begin with the pit's core: the
+// part that can feed the plant with the most digging to spare, which then strips the rest.
+import ./audit
+import ./capacities { Capacities }
+import ./mine { Mine }
+import ./pseudoflow
+import ./schedule { not_dug }
+
+// Returns each block's year. `order` has the pit's blocks, each after all those above it.
+pub fn best_years(mine: Mine, order: [Int], capacities: Capacities) -> List<Int> {
+  usual = schedule.assign_years(mine, order, capacities)
+  needed = ore_share_needed(mine, usual, capacities) else return usual
+  var in_core = richer_part(mine, usual, needed)
+
+  // If no part can keep the plant full, the part that's better than average comes closest.
+  if not in_core.has(true) { in_core = richer_part(mine, usual, ore_share(mine, order)) }
+
+  core_first = order.sorted_by(block => not in_core[block])
+  draft = schedule.earliest_years(mine, core_first, capacities) catch _ { return usual }
+  if ore_delay(mine, draft) >= ore_delay(mine, usual) { return usual }
+  schedule.refined(mine, core_first, capacities, draft)
+}
+
+// The share of the digging that would have to be ore, in the years when the plant has room for
+// another block. It's none if only the last year is short.
+fn ore_share_needed(mine: Mine, years: [Int], capacities: Capacities) -> F64? {
+  (_, ores) = audit.dug_by_year(mine, years)
+  lightest =
+    try mine.blocks.filter_map(block => if block.kind is :ore { block.mass } else { none }).min()
+  var plant = 0.0, digging = 0.0
+  for year in 1..(years.max() else not_dug) {
+    if (ores.get(year) else 0) + lightest > capacities.plant_in(year) { continue }
+    plant += F64(capacities.plant_in(year))
+    digging += F64(capacities.digging_in(year))
+  }
+
+  if plant == 0.0 { none } else { plant / max(digging, plant) }
+}
+
+fn ore_share(mine: Mine, blocks: [Int]) -> F64 {
+  ore = blocks.sum(block => mine.blocks[block].ore_mass())
+  F64(ore) / F64(blocks.sum(block => mine.blocks[block].mass))
+}
+
+// Of the parts of the pit that could be dug first, flags the one with the most ore beyond this
+// share of its weight.
+fn richer_part(mine: Mine, years: [Int], share: F64) -> List<Bool> {
+  solution = pseudoflow.solve_for(mine, index => {
+    if years[index] == not_dug { return 0 }
+    block = mine.blocks[index]
+    due = (F64(block.mass) * share).round().to_int() else panic("a share is from 0 to 1")
+    block.ore_mass() - due
+  })
+
+  solution.in_pit
+}
+
+// The sum, over each kilogram of ore, of the year in which the plant gets it.
+fn ore_delay(mine: Mine, years: [Int]) -> i128 {
+  var delay = i128(0)
+  for index, block in mine.blocks { delay += i128(block.ore_mass()) * years[index] }
+  delay
+}

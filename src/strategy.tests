@@ -1,0 +1,23 @@
+import ./pit
+import ./sequence
+import ./worlds { random_world }
+
+type Capacity = Int where 4 <= it <= 30
+
+test "the same blocks are dug, and ore comes no later on average than in the usual order" (
+  seed: u64,
+  first_year: [u8; 2],
+  digging: Capacity,
+  plant: Capacity,
+) {
+  world = random_world(seed, 7, 4, 5)
+  mine = world.mine()
+  capacities = Capacities { digging: [first_year[0], digging], plant: [first_year[1], plant] }
+  order = sequence.digging_order(mine, pit.find(mine))
+  usual = schedule.assign_years(mine, order, capacities)
+  best = best_years(mine, order, capacities)
+  expect best.map(year => year > 0) == usual.map(year => year > 0)
+
+  ore = world.rows.filter(row => row.is_ore())
+  expect ore.sum(row => row.tonnes * (best[row.index(mine)] - usual[row.index(mine)])) <= 0
+}
