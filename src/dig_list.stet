@@ -52,6 +52,7 @@ fn line(mine: Mine, years: [Int], index: Int) -> Text {
   // It gives the block's year, and its place in the block model's own coordinates.
   spec place = rules.place_of(mine, index)
   claim result.starts_with("{years[index]},{place.x},{place.y},{place.layer},")
+  claim result.ends_with("\n")
 
   block = mine.blocks[index]
   name = mine.name_of(mine.grid.cell(index))
