@@ -13,6 +13,9 @@
 - **Must a plan be found whenever one exists?** If a capacity falls below a block's weight in later
   years, that's a packing problem. We find a plan if one year has room for all such blocks and their
   cover. Otherwise we may exit with 1 and "no way was found", although some order would have worked.
+- **Must uneven blocks be packed into the years as tightly as possible?** We take the first fit. With
+  5 t and 10 t of waste over 2 t of ore, and `--dig 12 --dig 11 --dig 13`, the ore comes in year 3,
+  though digging the 10 t first would get it in year 2. An exact search could be very slow.
 
 ## Rules that must always hold
 1. No block is dug before all the blocks that the slope rule puts above it.
@@ -20,8 +23,9 @@
 3. No year digs more than its digging capacity, or sends the plant more than it can take.
 4. Ground under a protected area is never touched, nor is anything that depends on removing it.
 5. No other pit that keeps the slope and the protected areas earns more.
-6. The plant isn't left short because stripping that could have been done earlier was put off, or
-   while the year has the digging to spare for later ore and all that covers it.
+6. The plant isn't left short while the year has the digging to spare for later ore and all that
+   covers it. Where blocks weigh the same, nor is it because stripping was put off.
+7. The block model is never overwritten by `--out`, if it's given unchanged.
 
 Rules 1 and 2 also hold of the saved order, line by line. All of them are about the finished plan,
 and the block model's rows with their own coordinates and weights.
