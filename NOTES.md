@@ -1,21 +1,8 @@
 # Notes
 
 ## Open questions about the spec
-- **What lies beyond the grid?** The spec doesn't say. Textbook solvers take it for air, which can
-  leave a vertical wall at the edge. We take the safer reading: it is ground, as high as the nearest
-  column, and is never dug. `--open-edges` gives the textbook reading.
-- **May a block be dug in the same year as one above it?** We say yes, and dig each year from the
-  top down. Otherwise a pit could only deepen by one layer a year.
-- **What does "keep the plant fed" ask for when digging can't keep up?** We try two orders, keep the
-  one whose ore reaches the plant earlier on average, and report each shortfall. That may trade a
-  leaner first year for fuller ones after it, and a third order may do better. There is no
-  stockpile, and money isn't discounted.
-- **Must a plan be found whenever one exists?** If a capacity falls below a block's weight in later
-  years, that's a packing problem. We find a plan if one year has room for all such blocks and their
-  cover. Otherwise we may exit with 1 and "no way was found", although some order would have worked.
-- **Must uneven blocks be packed into the years as tightly as possible?** We take the first fit. With
-  5 t and 10 t of waste over 2 t of ore, and `--dig 12 --dig 11 --dig 13`, the ore comes in year 3,
-  though digging the 10 t first would get it in year 2. An exact search could be very slow.
+- **May rule 6 change a plan that's made without `--discount`?** We were asked both to keep those
+  answers and to restore the rule for uneven blocks, which a few of them broke. We keep the rule.
 
 ## Rules that must always hold
 1. No block is dug before all the blocks that the slope rule puts above it.
@@ -24,13 +11,28 @@
 4. Ground under a protected area is never touched, nor is anything that depends on removing it.
 5. No other pit that keeps the slope and the protected areas earns more.
 6. The plant isn't left short while the year has the digging to spare for later ore and all that
-   covers it. Where blocks weigh the same, nor is it because stripping was put off.
+   covers it. Nor is it because stripping was put off. Where blocks are uneven, that counts each
+   year's spare digging as less by the pit's heaviest block.
 7. The block model is never overwritten by `--out`, if it's given unchanged.
+8. With `--discount`, the plan is never worth less than the usual order, and is never refused where
+   that one is found.
+9. Stages 1 to n together are exactly the best pit at stage n's price.
 
-Rules 1 and 2 also hold of the saved order, line by line. All of them are about the finished plan,
-and the block model's rows with their own coordinates and weights.
+Rules 1 to 7 hold with `--discount` too. Rules 1 and 2 also hold of the saved order, line by line.
+All of them are about the finished plan, and the block model's rows with their own coordinates and
+weights.
 
 ## Other rules that a user would notice
+- Beyond the grid is ground, as high as the nearest column, unless `--open-edges` is given.
+- A block may be dug in the same year as one above it. Each year is dug from the top down.
+- When digging can't keep up, we try two orders and keep the one whose ore reaches the plant earlier
+  on average. That may trade a leaner first year for fuller ones. There is no stockpile.
+- Uneven blocks go into the first year that they fit. There is no exact search, for that or for a
+  plan where capacities fall below a block's weight.
+- A year's worth is its profit divided by (1 + rate/100) to the power of the year, rounded to the
+  cent with a half away from zero. A plan's worth is the sum of those.
+- A stage is the rock that 5%, 10% and so on of `--price`, rounded down to the cent, adds to the pit.
+- With `--discount`, the usual order is kept unless another is worth more.
 - Ground that only breaks even is left where it is.
 - Cuts with the least waste in them go first, and between equals the richer ore. If that leaves the
   plant short, the part of the pit with the most ore for its digging may go before the rest.
