@@ -2,7 +2,11 @@
 
 ## Open questions about the spec
 - **May rule 6 change a plan that's made without `--discount`?** We were asked both to keep those
-  answers and to restore the rule for uneven blocks, which a few of them broke. We keep the rule.
+  answers and to restore the rule for uneven blocks, which a few of them broke. We keep the rule,
+  so such a plan now gets some ore sooner. It took blocks that are a large part of a year's digging.
+- **Which stripping does rule 6 cover, where blocks are uneven?** We say the short year's own waste
+  and what still covers the ore, by their tonnes. We also try to move the waste above those. Trading
+  blocks among years that are full could gain a little more, but needs an exact search.
 
 ## Rules that must always hold
 1. No block is dug before all the blocks that the slope rule puts above it.
@@ -41,7 +45,7 @@ weights.
 - Waste is dug as late as the plant's feed allows. So a year whose plant is short may still show
   spare digging, where that's too little to finish any cut.
 - Where spare digging is enough for a later cut, that cut goes ahead of its turn. For this, an
-  earlier year counts as full if it has no room for the pit's heaviest block of waste.
+  earlier year may count as full if it has no room for the pit's heaviest block.
 - A block is dug whole, within one year, so a full year can be up to one block under its capacity.
 - Weights are rounded to the kilogram, grades to 0.0001% and each block's value to the cent. The
   tables show whole tonnes, so their rows may not add up exactly.

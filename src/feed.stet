@@ -3,11 +3,16 @@
 //
 // We go through the years in order. A year's waste moves to the earliest years with room for it,
 // which frees all the digging that can be freed, and the year then takes later ore whose cut fits.
+//
+// Uneven blocks can scatter the spare digging that way, in scraps that hold no cut. So if it gains
+// nothing, we go through the years again, and give each one the first claim on what's spare.
 import ./capacities { Capacities }
 import ./cut
 import ./min_tree { MinTree }
 import ./mine { Mine }
 import ./units { Kilograms }
+
+const heaviest_cut = units.max_tonnes * units.kilograms_per_tonne
 
 // Returns the plan with some ore dug sooner and no block later, or none if it finds no such ore.
 pub fn with_ore_sooner(
@@ -16,8 +21,18 @@ pub fn with_ore_sooner(
   capacities: Capacities,
   years: [Int],
 ) -> List<Int>? {
+  stripping_every_year(mine, order, capacities, years)
+    else stripping_one_year(mine, order, capacities, years)
+}
+
+fn stripping_every_year(
+  mine: Mine,
+  order: [Int],
+  capacities: Capacities,
+  years: [Int],
+) -> List<Int>? {
   last_year = years.max() else 0
-  waste = order.filter(block => mine.blocks[block].kind is not :ore).group_by(block => years[block])
+  waste = waste_by_year(mine, order, years)
   var draft = Draft(mine, order, capacities, years, last_year), candidates = Candidates(mine, order)
   var has_gained = false
   for year in 1..last_year {
@@ -25,20 +40,58 @@ pub fn with_ore_sooner(
       for block in blocks { draft.strip_early(mine, block, year - 1) }
     }
 
-    candidates.reconsider(mine, order, year, draft.spare_digging(year))
-    while candidates.take_next(draft.room_for_ore(year)) is some(turn) {
-      if draft.years[order[turn]] <= year { continue }
-      if draft.try_to_take(mine, order[turn], year) is some(obstacle) {
-        candidates.set_aside(turn, obstacle)
-      } else {
-        has_gained = true
-      }
-    }
+    if draft.take_ore(mine, order, edit candidates, year, heaviest_cut) { has_gained = true }
 
     draft.finish(year)
   }
 
   if has_gained { draft.years } else { none }
+}
+
+// Here a year's waste moves back only if that gets it some ore. Packing loses less than the
+// heaviest block in each year, so this finds every cut that rule 6 of NOTES.md counts as in reach.
+fn stripping_one_year(
+  mine: Mine,
+  order: [Int],
+  capacities: Capacities,
+  years: [Int],
+) -> List<Int>? {
+  last_year = years.max() else 0
+  var draft = Draft(mine, order, capacities, years, last_year)
+  limits = draft.cut_limits()
+  if limits.is_empty() { return none }
+
+  // Air that was postponed would hold back the waste below it.
+  for block in order {
+    if mine.blocks[block].kind is :air { draft.strip_early(mine, block, last_year) }
+  }
+
+  waste = waste_by_year(mine, order, draft.years)
+  var candidates = Candidates(mine, order), has_gained = false
+  for year in 1..last_year {
+    limit = limits.get(year) else 0
+    blocks = (waste.get(year) else []).filter(block => limit > 0 and draft.years[block] == year)
+    var bookings = draft.bookings(blocks)
+    for block in blocks { draft.strip_early(mine, block, year - 1) }
+    var is_fed = draft.take_ore(mine, order, edit candidates, year, limit)
+
+    // Moving their cover too may use up room that a cut needs, so it's only the second try.
+    if not is_fed {
+      more = blocks.flat_map(block => draft.strip_with_cover(mine, block, year - 1, limit))
+      is_fed = not more.is_empty() and draft.take_ore(mine, order, edit candidates, year, limit)
+      bookings.append(more)
+    }
+
+    if is_fed { has_gained = true } else { draft.put_back(mine, bookings) }
+    draft.finish(year)
+  }
+
+  if has_gained { draft.years } else { none }
+}
+
+// This includes the air.
+fn waste_by_year(mine: Mine, order: [Int], years: [Int]) -> Map<Int, List<Int>> {
+  order.filter(block => mine.blocks[block].kind is not :ore).group_by(block => years[block])
 }
 
 // Before the year `until`, a block of ore takes at least this much digging, or it lies under other
@@ -90,6 +143,8 @@ type Draft {
   rooms: List<Room>,  // This is indexed by year.
   by_room: MinTree,   // It finds small numbers, so it has each year's spare digging as a negative.
   heaviest_waste: Kilograms,
+  heaviest_block: Kilograms,
+  lightest_ore: Kilograms,
   finished_years: Int = 0,
   spare_when_finished: i128 = 0,  // The sum of `usable_digging`.
 }
@@ -102,6 +157,7 @@ fn Draft.new(
   last_year: Int,
 ) -> Draft {
   var rooms: List<Room> = [Room { digging: 0, plant: 0 }], heaviest_waste = 0
+  var heaviest_block = 0, lightest_ore = heaviest_cut
   for year in 1..=last_year {
     rooms.push(Room { digging: capacities.digging_in(year), plant: capacities.plant_in(year) })
   }
@@ -110,11 +166,13 @@ fn Draft.new(
     rooms[years[block]].digging -= mine.blocks[block].mass
     rooms[years[block]].plant -= mine.blocks[block].ore_mass()
     heaviest_waste = max(heaviest_waste, mine.blocks[block].waste_mass())
+    heaviest_block = max(heaviest_block, mine.blocks[block].mass)
+    if mine.blocks[block].kind is :ore { lightest_ore = min(lightest_ore, mine.blocks[block].mass) }
   }
 
   var by_room = MinTree(rooms.size)
   for year in 1..=last_year { by_room.set(year, -rooms[year].digging) }
-  Draft { years, rooms, by_room, heaviest_waste }
+  Draft { years, rooms, by_room, heaviest_waste, heaviest_block, lightest_ore }
 }
 
 fn Draft.room_for_ore(self, year: Int) -> Kilograms {
@@ -123,9 +181,19 @@ fn Draft.room_for_ore(self, year: Int) -> Kilograms {
 
 // What's unused in this year and the earlier ones, up to the most that any cut can weigh.
 fn Draft.spare_digging(self, year: Int) -> Kilograms {
-  Int(
-    min(@spare_when_finished + @rooms[year].digging, units.max_tonnes * units.kilograms_per_tonne)
-  )
+  Int(min(@spare_when_finished + @rooms[year].digging, heaviest_cut))
+}
+
+// For each year whose plant has room for a block, the spare digging up to then, with each year's
+// counted as less by the heaviest block. A year is left out if that wouldn't pay for any ore.
+fn Draft.cut_limits(self) -> Map<Int, Kilograms> {
+  var by_year = Map<Int, Kilograms>(), spare = 0
+  for year in 1..@rooms.size - 1 {
+    spare = min(spare + max(@rooms[year].digging - @heaviest_block, 0), heaviest_cut)
+    if min(spare, @rooms[year].plant) >= @lightest_ore { by_year[year] = spare }
+  }
+
+  by_year
 }
 
 // A year that's within a block of its capacity counts as full. Such scraps add up over many years,
@@ -155,6 +223,17 @@ fn Draft.move(edit self, mine: Mine, index: Int, year: Int) {
   @years[index] = year
 }
 
+// Where a block was, so that moving it can be undone.
+data Booking { block: Int, year: Int }
+
+fn Draft.bookings(self, blocks: [Int]) -> List<Booking> {
+  blocks.map(block => Booking { block, year: @years[block] })
+}
+
+fn Draft.put_back(edit self, mine: Mine, bookings: [Booking]) {
+  for booking in reverse bookings { @move(mine, booking.block, booking.year) }
+}
+
 // Moves waste to the earliest year in which it's uncovered and fits, unless that's after `latest`.
 fn Draft.strip_early(edit self, mine: Mine, block: Int, latest: Int) {
   var uncovered = 1
@@ -163,10 +242,61 @@ fn Draft.strip_early(edit self, mine: Mine, block: Int, latest: Int) {
   if year <= latest and year < @years[block] { @move(mine, block, year) }
 }
 
+// Moves waste to the year `latest` or before, along with the waste that holds it back. Returns
+// where those blocks were, which is an empty list if it changes nothing.
+fn Draft.strip_with_cover(
+  edit self,
+  mine: Mine,
+  block: Int,
+  latest: Int,
+  limit: Kilograms,
+) -> List<Booking> {
+  if @years[block] <= latest { return [] }
+  var first = 1
+  while @by_room.first_at_most(-mine.blocks[block].mass, first) is some(year) and year <= latest {
+    blocks = cut.left_after(mine, @years, block, year, limit)
+    if blocks.first_where(above => mine.blocks[above].kind is :ore) is some(ore) {
+      first = @years[ore]
+      continue
+    }
+
+    bookings = @bookings(blocks)
+    for waste in blocks { @strip_early(mine, waste, latest) }
+    if @years[block] <= latest { return bookings }
+    @put_back(mine, bookings)
+    break
+  }
+
+  []
+}
+
+// Gives the year each block of later ore that fits, and returns whether there was any. No cut is
+// tried that weighs more than `limit`.
+fn Draft.take_ore(
+  edit self,
+  mine: Mine,
+  order: [Int],
+  edit candidates: Candidates,
+  year: Int,
+  limit: Kilograms,
+) -> Bool {
+  var has_gained = false
+  candidates.reconsider(mine, order, year, min(@spare_digging(year), limit))
+  while candidates.take_next(@room_for_ore(year)) is some(turn) {
+    if @years[order[turn]] <= year { continue }
+    if @try_to_take(mine, order[turn], year, min(@spare_digging(year), limit)) is some(obstacle) {
+      candidates.set_aside(turn, obstacle)
+    } else {
+      has_gained = true
+    }
+  }
+
+  has_gained
+}
+
 // Moves the ore to this year, and its cover to this one or earlier ones. If it can't, it changes
 // nothing, and says why.
-fn Draft.try_to_take(edit self, mine: Mine, ore: Int, year: Int) -> Obstacle? {
-  spare = @spare_digging(year)
+fn Draft.try_to_take(edit self, mine: Mine, ore: Int, year: Int, spare: Kilograms) -> Obstacle? {
   blocks = cut.left_after(mine, @years, ore, year, spare)
   cover = blocks[..blocks.size - 1]
   if cover.first_where(block => mine.blocks[block].kind is :ore) is some(other_ore) {
@@ -174,13 +304,14 @@ fn Draft.try_to_take(edit self, mine: Mine, ore: Int, year: Int) -> Obstacle? {
   }
 
   mass = blocks.sum(block => mine.blocks[block].mass)
-  old_years = blocks.map(block => @years[block])
+  bookings = @bookings(blocks)
   if mass <= spare {
     @move(mine, ore, year)
     for block in cover { @strip_early(mine, block, year) }
     if cover.all(block => @years[block] <= year) { return none }
-    for at, block in blocks { @move(mine, block, old_years[at]) }
+    @put_back(mine, bookings)
   }
 
-  Obstacle { digging: mass, until: old_years.min() else panic("a cut has its own ore") }
+  until = bookings.map(booking => booking.year).min() else panic("a cut has its own ore")
+  Obstacle { digging: mass, until }
 }

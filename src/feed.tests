@@ -138,6 +138,97 @@ test "where blocks weigh the same, no earlier stripping would get any ore sooner
   }
 }
 
+// A block of ore, and an earlier year that could take it, by rule 6. That year's waste and the
+// ore's cover may move into the spare digging of earlier years, each counted as less by the
+// heaviest block. This goes by tonnes alone, as if blocks could be split between years.
+fn held_up_by_stripping(world: World, blocks: [Dug], capacities: Capacities) -> (Row, Int)? {
+  heaviest = try blocks.map(dug => dug.row.tonnes).max()
+  spare = List.filled_by(blocks.map(dug => dug.year).max() else 0, earlier => {
+    used = tonnes(blocks.filter(dug => dug.year == earlier + 1))
+    max(capacities.digging_in(earlier + 1) / 1000 - used - heaviest, 0)
+  })
+
+  for ore in blocks.filter(dug => dug.row.is_ore()) {
+    for year in 1..ore.year {
+      own = blocks.filter(dug => dug.year == year)
+      cover = blocks.filter(dug => dug.year > year and world.is_above(dug.row, ore.row))
+      if cover.any(dug => dug.row.is_ore()) { continue }
+      fed = own.filter(dug => dug.row.is_ore()) + [ore]
+      if not fits(fed, capacities, year) { continue }
+
+      waste = own.filter(dug => not dug.row.is_ore()) + cover
+      staying = blocks.filter(dug => not waste.has(dug))
+      var left = List.filled(year + 1, 0)
+      for dug in waste {
+        above = staying.filter(upper => world.is_above(upper.row, dug.row))
+        left[above.map(upper => upper.year).max() else 1] += dug.row.tonnes
+      }
+
+      for earlier in 1..year {
+        left[earlier + 1] += max(left[earlier] - spare[earlier - 1], 0)
+      }
+
+      if tonnes(fed) + left[year] <= tonnes(own) + spare[year - 1] { return (ore.row, year) }
+    }
+  }
+
+  none
+}
+
+fn tonnes(blocks: [Dug]) -> Int { blocks.sum(dug => dug.row.tonnes) }
+
+// Light and heavy blocks, with a little air among them.
+fn uneven_section(edit rng: random.Rng) -> World {
+  var world = section(List.filled(4, ".".repeat(16)))
+  for edit row in world.rows {
+    row.tonnes = if rng.below(20) == 0 { 0 } else { [1, 1, 2, 4, 4][rng.below(5)] }
+    if row.layer > 1 and rng.below(2) == 0 { row.percent = 10 + rng.below(80) }
+  }
+
+  World { ..world, angle: [45, 90, 90][rng.below(3)] }
+}
+
+test "where blocks are uneven, the plant isn't short because stripping was put off" (seed: u64) {
+  var rng = random.new(seed)
+  for _ in 0..5 {
+    world = uneven_section(edit rng)
+
+    // Digging is mostly tight after a roomy first year, which is when scraps matter.
+    capacities = if rng.below(3) > 0 {
+      Capacities { digging: [12 + rng.below(20), 5 + rng.below(3)], plant: [4] }
+    } else {
+      random_capacities(edit rng, block_tonnes: 4, most: 16)
+    }
+
+    expect held_up_by_stripping(world, planned(world, capacities), capacities) is none
+  }
+}
+
+// Each column ends in ore, and is given by its blocks' tonnes from the top down.
+fn ore_under(columns: [[Int]]) -> World {
+  depth = columns.map(column => column.size).max() else 0
+  var rows = List<Row>()
+  for at, column in columns {
+    for above, weight in column {
+      layer = depth - column.size + above + 1
+      percent = if layer == depth { 90 } else { 0 }
+      rows.push(Row { x: at + 1, y: 1, layer, tonnes: weight, percent })
+    }
+  }
+
+  World { rows, angle: 90 }
+}
+
+test "light waste doesn't use up the spare digging that a heavy block needs" {
+  world = ore_under([[2], [1, 4], [1, 4], [2, 1, 4], [4, 4]])
+  expect yearly_ore(world, Capacities { digging: [10, 6], plant: [4] }) == [2, 4, 4, 4, 4]
+}
+
+test "waste moves back together with the waste above it" {
+  world = ore_under([[3, 4, 4], [1, 1, 2], [2, 3], [3], [3, 2], [2, 3]])
+  expect yearly_ore(world, Capacities { digging: [18, 6], plant: [4] }) == [3, 3, 3, 4, 4]
+}
+
 fn yearly_ore(world: World, capacities: Capacities) -> List<Int> {
   blocks = planned(world, capacities)
   List.filled_by(blocks.map(dug => dug.year).max() else 0, earlier => {
