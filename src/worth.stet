@@ -1,0 +1,51 @@
+// What a plan's profits are worth today, at a yearly discount rate.
+import big { Integer }
+import ./economics { Percent }
+import ./mine { Mine }
+import ./schedule { not_dug }
+import ./units { Cents }
+
+// 100%, in a rate's own units.
+const whole = 10_000
+
+// The binary places of a discount factor. They leave the cent in doubt only at or very near a half.
+const factor_bits = 128
+
+pub fn of_plan(mine: Mine, years: [Int], rate: Percent) -> Cents {
+  var profits = List.filled(years.max() else not_dug, 0)
+  for index, block in mine.blocks {
+    if years[index] != not_dug { profits[years[index] - 1] += block.value }
+  }
+
+  of_years(profits, rate).sum()
+}
+
+// Both lists begin with year 1. An exact factor grows longer with each year, which would make a
+// long plan very slow. So we keep a rounded one, and work exactly only where that could change the
+// cent.
+pub fn of_years(profits: [Cents], rate: Percent) -> List<Cents> {
+  one = Integer.from_int(1).shl(factor_bits)
+  growth = Integer.from_int(whole + rate.units)
+  var worths = List<Cents>(), factor = copy one
+  for earlier, profit in profits {
+    year = earlier + 1
+
+    // Each year's rounding takes less than 1 from the factor.
+    factor = factor.mul_int(whole).div_rounded(growth, :down) else panic("growth is at least 100%")
+    estimate = scaled(profit, factor, one)
+    is_sure = estimate == scaled(profit, factor.add_int(year), one)
+    worths.push(if is_sure { estimate } else { exactly(profit, year, rate) })
+  }
+
+  worths
+}
+
+fn exactly(profit: Cents, year: Int, rate: Percent) -> Cents {
+  scaled(profit, Integer.from_int(whole).pow(year), Integer.from_int(whole + rate.units).pow(year))
+}
+
+// A half rounds away from zero.
+fn scaled(amount: Cents, numerator: Integer, denominator: Integer) -> Cents {
+  cents = numerator.mul_int(amount).div_rounded(denominator, :half_up) else panic("it isn't 0")
+  cents.to_int() else panic("discounting never adds to an amount")
+}
