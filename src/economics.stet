@@ -27,6 +27,9 @@ TooValuable is Shown {
 // The most that all the blocks' gains and losses may add up to, so that any sum of them fits.
 pub const max_cents = 1_000_000_000_000_000_000
 
+// A loss of more than all the ore could ever pay.
+pub const ruinous_value = -max_cents - 1
+
 // Money is worked out exactly in these parts of a cent, and then rounded once for each block.
 const parts_per_cent = units.kilograms_per_tonne * full_grade * full_recovery
 const full_grade = 100 * units.grade_per_percent

@@ -1,8 +1,8 @@
 // The ground as the planner sees it: each block's value, what lies above it, and what may not be
 // touched. Lists that have an item for each block are all indexed by `Grid.index`.
 import ./area { Area }
-import ./deposit { Deposit, Row }
-import ./economics { Economics, TooValuable, max_cents }
+import ./deposit { Deposit, Rock, Row }
+import ./economics { Economics, Price, TooValuable, max_cents }
 import ./grid { Cell, Grid, Offset }
 import ./slope { Slope }
 import ./units { Cents, Grade, Kilograms, Weight }
@@ -27,6 +27,7 @@ pub type Mine {
   pub readonly grid: Grid,
   pub readonly origin: Cell,
   pub readonly blocks: List<Block>,
+  pub readonly economics: Economics,
   pub readonly slope: Slope,
   pub readonly protected: List<Area>,
   pub readonly cone_floor: List<Offset>,
@@ -92,6 +93,7 @@ pub fn Mine.new(
     grid,
     origin,
     blocks,
+    economics,
     slope,
     protected,
     cone_floor,
@@ -146,6 +148,23 @@ proof fn border_moves_no_row(deposit: Deposit, grid: Grid, origin: Cell, blocks:
   require blocks.size == grid.cell_count()
   require every index, block in blocks { stands_for(block, grid.cell(index), deposit) }
   claim is_laid_out(deposit.rows, grid, origin, blocks)
+}
+
+// What each block would earn at a price that's no higher than the mine's own.
+pub fn Mine.values_at(self, price: Price) -> List<Cents> {
+  require price <= @economics.price
+
+  cheaper = Economics { ..@economics, price }
+  @blocks.map(block => {
+    if block.kind is not :ore { return block.value }
+
+    // A loss that's too large to count keeps the block out of the pit, whatever its exact size.
+    appraisal = cheaper.appraise(Rock { mass: block.mass, grade: block.grade }) catch _ {
+      return economics.ruinous_value
+    }
+
+    appraisal.value
+  })
 }
 
 // The cell in the block model's own coordinates.

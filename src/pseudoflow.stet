@@ -16,9 +16,6 @@ pub data Solution { in_pit: List<Bool>, payments: List<Payment> }
 
 const no_block = -1
 
-// More than all the ore could ever pay.
-const untouchable_value = -economics.max_cents - 1
-
 // The label of a block from which money can never reach a debt.
 const settled = -2
 
@@ -40,7 +37,7 @@ data Node {
   next_step: Int = 0,
 }
 
-type Forest {
+pub type Forest {
   nodes: List<Node>,
   label_counts: List<Int>,
 
@@ -55,15 +52,27 @@ pub fn solve(mine: Mine) -> Solution { solve_for(mine, block => mine.blocks[bloc
 // The same, if each block is worth what `value_of` says.
 pub fn solve_for(mine: Mine, value_of: fn(Int) -> Cents) -> Solution {
   var forest = Forest(mine, value_of)
-  while forest.take_rich_root() is some(root) { forest.advance(mine, root) }
-  Solution { in_pit: forest.reached_by_money(mine), payments: forest.payments() }
+  forest.solve(mine)
 }
 
-fn Forest.new(mine: Mine, value_of: fn(Int) -> Cents) -> Forest {
+pub fn Forest.solve(edit self, mine: Mine) -> Solution {
+  while @take_rich_root() is some(root) { @advance(mine, root) }
+  Solution { in_pit: @reached_by_money(mine), payments: @payments() }
+}
+
+// Makes a block worth more. The next `solve` then goes on from where the last one stopped, which is
+// much quicker than starting again.
+pub fn Forest.raise_value(edit self, mine: Mine, block: Int, amount: Cents) {
+  require amount >= 0
+
+  if amount > 0 and not mine.is_untouchable(mine.grid.cell(block)) { @send(block, amount) }
+}
+
+pub fn Forest.new(mine: Mine, value_of: fn(Int) -> Cents) -> Forest {
   var forest = Forest { nodes: [], label_counts: [0, 0], rich_roots: [], highest: 0 }
   for index in 0..mine.blocks.size {
     excess = if mine.is_untouchable(mine.grid.cell(index)) {
-      untouchable_value
+      economics.ruinous_value
     } else {
       value_of(index)
     }
@@ -108,7 +117,7 @@ fn Forest.advance(edit self, mine: Mine, root: Int) {
   while block != no_block {
     if @find_above(mine, block, label - 1) is some(above) {
       @hang(block, above)
-      @send_excess(root)
+      @send(root, replace(edit @nodes[root].excess, 0))
       return
     }
 
@@ -180,10 +189,10 @@ fn Forest.hang(edit self, block: Int, above: Int) {
   }
 }
 
-// Moves a former root's money toward its new root. Money can always go up to a higher block, but it
+// Moves money from a block toward its root. Money can always go up to a higher block, but it
 // only goes down as a refund. Where the refund runs out, the tree splits and the rest stays behind.
-fn Forest.send_excess(edit self, from: Int) {
-  var block = from, amount = replace(edit @nodes[from].excess, 0)
+fn Forest.send(edit self, from: Int, money: Cents) {
+  var block = from, amount = money
   while amount > 0 and @nodes[block].parent != no_block {
     parent = @nodes[block].parent
     payment = @nodes[block].payment
@@ -208,7 +217,9 @@ fn is_higher(block: Int, linked: Int) -> Bool { block < linked }
 fn Forest.add_excess(edit self, block: Int, amount: Cents) {
   was_rich = @nodes[block].excess > 0
   @nodes[block].excess += amount
-  if @nodes[block].excess > 0 and not was_rich { @add_rich_root(block) }
+  if @nodes[block].excess > 0 and not was_rich and @nodes[block].label != settled {
+    @add_rich_root(block)
+  }
 }
 
 fn Forest.link(edit self, child: Int, parent: Int, payment: Cents) {

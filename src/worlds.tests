@@ -64,10 +64,12 @@ pub fn World.csv(self) -> Text {
   "x,y,layer,tonnes,grade\n" + lines.join("")
 }
 
-pub fn World.mine(self) -> Mine {
+pub const usual_economics = Economics { price: 100, mining_cost: 1, processing_cost: 5 }
+
+pub fn World.mine(self, prices: Economics = usual_economics) -> Mine {
   Mine(
     deposit.parse(@csv()),
-    Economics { price: 100, mining_cost: 1, processing_cost: 5 },
+    prices,
     Slope(Degrees(@angle), BlockSize {
       width: 10,
       length: slope.Meters(@block_length),
