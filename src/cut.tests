@@ -8,7 +8,7 @@ test "a cut is the model's, or a part of it that's too heavy or has other ore" (
 ) {
   world = random_world(seed, 5, 4, 4)
   mine = world.mine()
-  years = plan.make(mine, Capacities { digging: [20], plant: [8] })
+  years = plan.make(mine, Capacities { digging: [20], plant: [8] }).years
   limit = Int(tonnes % 20) * 1000
   for target in world.rock() {
     cone = world.rock().filter(row => row == target or world.is_above(row, target))

@@ -17,7 +17,7 @@ fn expected_fate(world: World, row: Row) -> Fate {
 test "what's left has the model's reason, and costly ore really wouldn't pay" (seed: u64) {
   world = random_world(seed, 6, 5, 5)
   mine = world.mine()
-  years = plan.make(mine, Capacities { digging: [40], plant: [20] })
+  years = plan.make(mine, Capacities { digging: [40], plant: [20] }).years
   found = fates(mine, years)
   left = world.rock().filter(row => years[row.index(mine)] == 0)
   for row in left {

@@ -1,16 +1,19 @@
 // These try rule 6 of NOTES.md on the plan that the user gets, as the slow model reads it.
 import random
 import ./capacities { Yearly }
+import ./economics { Percent }
 import ./feed_audit
 import ./plan
 import ./worlds { Row, World, random_world, section }
 
+const discounts: List<Percent?> = [none, 10]
+
 data Dug { row: Row, year: Int }
 
 // The rock that's dug, from the top down.
-fn planned(world: World, capacities: Capacities) -> List<Dug> {
+fn planned(world: World, capacities: Capacities, discount: Percent? = none) -> List<Dug> {
   mine = world.mine()
-  years = plan.make(mine, capacities)
+  years = plan.make(mine, capacities, discount).years
   world.rock()
     .map(row => Dug { row, year: years[row.index(mine)] })
     .filter(dug => dug.year > 0)
@@ -48,11 +51,12 @@ fn idle_beside_ore(world: World, blocks: [Dug], capacities: Capacities) -> (Row,
 }
 
 test "no year has room for later ore together with what still covers it" (seed: u64) {
+  discount = each(discounts)
   var rng = random.new(seed)
   for _ in 0..10 {
     world = random_world(u64(rng.below(1 << 48)), 7, 1 + rng.below(3), 5)
     capacities = random_capacities(edit rng, block_tonnes: 4, most: 16)
-    expect idle_beside_ore(world, planned(world, capacities), capacities) is none
+    expect idle_beside_ore(world, planned(world, capacities, discount), capacities) is none
   }
 }
 
@@ -64,7 +68,7 @@ test "given more capacity than a plan was made for, the audit finds what the mod
   mine = world.mine()
   capacities = random_capacities(edit rng, block_tonnes: 4, most: 8)
   blocks = planned(world, capacities)
-  years = plan.make(mine, capacities)
+  years = plan.make(mine, capacities).years
   for roomy_year in 1..(years.max() else 0) {
     (more_digging, more_plant) = (rng.below(8), rng.below(4))
     roomier = Capacities {
@@ -119,11 +123,12 @@ fn buried_section(edit rng: random.Rng) -> World {
 }
 
 test "where blocks weigh the same, no earlier stripping would get any ore sooner" (seed: u64) {
+  discount = each(discounts)
   var rng = random.new(seed)
   for _ in 0..20 {
     world = buried_section(edit rng)
     capacities = random_capacities(edit rng, block_tonnes: 10, most: 50)
-    blocks = planned(world, capacities)
+    blocks = planned(world, capacities, discount)
     expect can_be_met(world, capacities, blocks)
     for ore in blocks.filter(dug => dug.row.is_ore()) {
       for year in 1..ore.year {
@@ -189,6 +194,7 @@ fn uneven_section(edit rng: random.Rng) -> World {
 }
 
 test "where blocks are uneven, the plant isn't short because stripping was put off" (seed: u64) {
+  discount = each(discounts)
   var rng = random.new(seed)
   for _ in 0..5 {
     world = uneven_section(edit rng)
@@ -200,7 +206,7 @@ test "where blocks are uneven, the plant isn't short because stripping was put o
       random_capacities(edit rng, block_tonnes: 4, most: 16)
     }
 
-    expect held_up_by_stripping(world, planned(world, capacities), capacities) is none
+    expect held_up_by_stripping(world, planned(world, capacities, discount), capacities) is none
   }
 }
 
@@ -313,5 +319,5 @@ test "if either of two beds could go first and keep the plant full, the plan is 
 test "the largest capacity can go unused for ten thousand years" {
   world = section(["9".repeat(10_000)])
   capacities = Capacities { digging: [units.max_tonnes], plant: [10] }
-  expect plan.make(world.mine(), capacities).max() == 10_000
+  expect plan.make(world.mine(), capacities).years.max() == 10_000
 }

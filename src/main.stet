@@ -55,7 +55,8 @@ type Failure = no_schedule(Text) | bad_input(Text) | write_failed(Text)
 // capacities that were asked for.
 claim before save_plan(_, text) {
   any read_mine(options) returned mine {
-    any plan.make(planned, capacities) returned years {
+    any plan.make(planned, capacities, _) returned made {
+      years = made.years
       identical(planned, mine)
         and capacities.digging == options.dig
         and capacities.plant == options.plant
@@ -146,7 +147,8 @@ fn save_plan(path: Path, text: Str) {
 fn run(options: Options) {
   mine = read_mine(options)
   capacities = Capacities { digging: options.dig, plant: options.plant }
-  years = plan.make(mine, capacities) catch e { fail Failure.no_schedule("{e}") }
+  chosen = plan.make(mine, capacities) catch e { fail Failure.no_schedule("{e}") }
+  years = chosen.years
 
   // The file goes first, so that it's saved even if the report's reader stops early.
   if options.out is some(out) { save_plan(out.path(), dig_list.csv_text(mine, years)) }

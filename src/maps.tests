@@ -4,7 +4,10 @@ import ./worlds { Row, World, section }
 
 fn maps_of(world: World, digging: units.Tonnes) -> List<Text> {
   mine = world.mine()
-  draw(mine, fate.fates(mine, plan.make(mine, Capacities { digging: [digging], plant: [digging] })))
+  draw(
+    mine,
+    fate.fates(mine, plan.make(mine, Capacities { digging: [digging], plant: [digging] }).years),
+  )
 }
 
 test "each block is marked, and a layer of untouched waste is skipped" {

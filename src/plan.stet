@@ -1,44 +1,62 @@
 // Makes the whole plan, and lets it out only if it passes the audit.
 import ./audit
 import ./capacities { Capacities }
+import ./economics { Percent }
 import ./feed_audit
 import ./mine { Mine }
 import ./pit
 import ./row_rules
 import ./rules { dug_blocks, is_off_limits, lies_above }
 import ./sequence
+import ./stages { Stages }
 import ./strategy
+import ./units { Cents }
+import ./worth
 
-// Returns each block's year, or `schedule.not_dug`.
-pub fn make(mine: Mine, capacities: Capacities) -> List<Int> {
-  claim if succeeds { rules.keeps_slope(mine, result) }
-  claim if succeeds { rules.spares_off_limits(mine, result) }
-  claim if succeeds { rules.keeps_capacities(mine, result, capacities) }
-  claim if succeeds { rules.leaves_no_ore_in_reach(mine, result, capacities) }
+pub data Plan {
+  years: List<Int>,  // Each block's year, or `schedule.not_dug`.
+  discounting: Discounting?,
+}
+
+// What goes with a plan that was made for a discount rate.
+pub data Discounting { rate: Percent, usual_worth: Cents, stages: Stages }
+
+pub fn make(mine: Mine, capacities: Capacities, discount: Percent? = none) -> Plan {
+  claim if succeeds { rules.keeps_slope(mine, result.years) }
+  claim if succeeds { rules.spares_off_limits(mine, result.years) }
+  claim if succeeds { rules.keeps_capacities(mine, result.years, capacities) }
+  claim if succeeds { rules.leaves_no_ore_in_reach(mine, result.years, capacities) }
   claim if succeeds {
-    rules.is_allowed_pit(mine, dug_blocks(result)) and rules.is_unbeaten(mine, dug_blocks(result))
+    rules.is_allowed_pit(mine, dug_blocks(result.years))
+      and rules.is_unbeaten(mine, dug_blocks(result.years))
   }
 
   // Protected ground is never undermined.
   claim if succeeds {
-    every upper in 0..result.size {
-      every lower in 0..result.size {
-        if is_off_limits(mine, upper) and lies_above(mine, upper, lower) { result[lower] < 1 }
+    every upper in 0..result.years.size {
+      every lower in 0..result.years.size {
+        if is_off_limits(mine, upper) and lies_above(mine, upper, lower) { result.years[lower] < 1 }
       }
     }
   }
 
   // The same holds of the block model's rows, by their own coordinates and weights.
-  claim if succeeds { row_rules.keeps_slope(mine, result) }
-  claim if succeeds { row_rules.spares_protected(mine, result) }
-  claim if succeeds { row_rules.keeps_capacities(mine, result, capacities) }
+  claim if succeeds { row_rules.keeps_slope(mine, result.years) }
+  claim if succeeds { row_rules.spares_protected(mine, result.years) }
+  claim if succeeds { row_rules.keeps_capacities(mine, result.years, capacities) }
 
   // The plan never loses money.
-  claim if succeeds { rules.profit(mine, dug_blocks(result)) >= 0 }
+  claim if succeeds { rules.profit(mine, dug_blocks(result.years)) >= 0 }
 
   in_pit = pit.find(mine)
   order = sequence.digging_order(mine, in_pit)
-  years = strategy.best_years(mine, order, capacities)
+  var years = strategy.best_years(mine, order, capacities), discounting: Discounting? = none
+  if discount is some(rate) {
+    found = stages.find(mine)
+    usual_worth = worth.of_plan(mine, years, rate)
+    years = strategy.most_valuable(mine, years, found, capacities, rate)
+    discounting = Discounting { rate, usual_worth, stages: found }
+  }
 
   if years.map(year => year >= 1) != in_pit { panic("the schedule doesn't dig exactly the pit") }
   if not audit.is_within_slope(mine, years) { panic("the schedule breaks the slope rule") }
@@ -59,5 +77,5 @@ pub fn make(mine: Mine, capacities: Capacities) -> List<Int> {
   spec nothing = years.map(_ => false)
   prove rules.is_allowed_pit(mine, nothing) and rules.profit(mine, nothing) == 0
 
-  years
+  Plan { years, discounting }
 }

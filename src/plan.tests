@@ -9,11 +9,12 @@ test "a plan is always found, and keeps the rules as the model reads them" (
   first_year: [u8; 2],
   digging: Capacity,
   plant: Capacity,
+  discount: Percent?,
 ) {
   world = random_world(seed, 7, 5, 5)
   mine = world.mine()
   capacities = Capacities { digging: [first_year[0], digging], plant: [first_year[1], plant] }
-  years = make(mine, capacities)
+  years = make(mine, capacities, discount).years
 
   rock = world.rock()
   dug = rock.filter(row => years[row.index(mine)] > 0)
@@ -68,7 +69,7 @@ test "a plan is found if one year has room for all that later ones can't take, a
     capacities.plant.insert(0, rng.below(12))
   }
 
-  expect make(world.mine(), capacities).any(year => year > 0) == not rows.is_empty()
+  expect make(world.mine(), capacities).years.any(year => year > 0) == not rows.is_empty()
 }
 
 test "a pit is called impossible just when it has a block that no year could take" (seed: u64) {
@@ -89,4 +90,30 @@ test "a pit is called impossible just when it has a block that no year could tak
   }
 
   expect not is_impossible
+}
+
+test "with a discount, the plan is the usual one or is worth more, and fails only as that does" (
+  seed: u64,
+  rate: Percent,
+) {
+  var rng = random.new(seed)
+  mine = with_heavy_blocks(edit rng).mine()
+  capacities = Capacities {
+    digging: List.filled_by(3, _ => rng.below(30)),
+    plant: List.filled_by(3, _ => rng.below(20)),
+  }
+
+  usual = make(mine, capacities) catch e {
+    _ = make(mine, capacities, rate) catch with_discount {
+      expect with_discount == e
+      return
+    }
+
+    panic("a plan was found only with the discount")
+  }
+
+  chosen = make(mine, capacities, rate)
+  usual_worth = worth.of_plan(mine, usual.years, rate)
+  expect chosen.discounting?.usual_worth == usual_worth
+  expect chosen.years == usual.years or worth.of_plan(mine, chosen.years, rate) > usual_worth
 }

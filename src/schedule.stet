@@ -68,11 +68,16 @@ fn Uncovered.dig(edit self, mine: Mine, block: Int, turn: Int) {
   })
 }
 
-// Ore goes before waste, except that the first `hurried` turns go before all the others.
-fn Uncovered.next_turn(self, digging_room: Kilograms, plant_room: Kilograms, hurried: Int) -> Int? {
+// Ore goes before waste, unless the waste's turn has a lower rank.
+fn Uncovered.next_turn(
+  self,
+  digging_room: Kilograms,
+  plant_room: Kilograms,
+  rank: fn(Int) -> Int,
+) -> Int? {
   waste = @waste.first_at_most(digging_room)
   ore = @ore.first_at_most(min(digging_room, plant_room)) else return waste
-  if waste is some(turn) and turn < hurried <= ore { turn } else { ore }
+  if waste is some(turn) and rank(turn) < rank(ore) { turn } else { ore }
 }
 
 // Returns each block's year. `order` has the pit's blocks, each after all those above it.
@@ -94,17 +99,33 @@ pub fn refined(
   }
 }
 
-// If the usual order leaves a block until no year can take it, we hurry all such blocks and their
-// cover. That's a last resort, since the plant may have to wait for them.
 pub fn earliest_years(mine: Mine, order: [Int], capacities: Capacities) -> List<Int> {
+  earliest_by_rank(mine, order, capacities, _ => 0)
+}
+
+// Here waste goes before any ore of a higher rank. Ranks count from 0, and never fall along
+// `order`.
+//
+// If the order leaves a block until no year can take it, we hurry all such blocks and their cover.
+// That's a last resort, since the plant may have to wait for them.
+pub fn earliest_by_rank(
+  mine: Mine,
+  order: [Int],
+  capacities: Capacities,
+  rank: fn(Int) -> Int,
+) -> List<Int> {
   if order.first_where(block => not fits_some_year(mine.blocks[block], capacities)) is some(block) {
     fail too_heavy(mine, block, capacities)
   }
 
-  fill_years(mine, order, capacities, hurried: 0) catch _ {
+  fill_years(mine, order, capacities, rank) catch _ {
     is_urgent = cannot_wait(mine, order, capacities)
     urgent_first = order.sorted_by(block => not is_urgent[block])
-    fill_years(mine, urgent_first, capacities, hurried: is_urgent.count(flag => flag))
+    fill_years(mine, urgent_first, capacities, block => if is_urgent[block] {
+      -1
+    } else {
+      rank(block)
+    })
   }
 }
 
@@ -135,14 +156,14 @@ fn cannot_wait(mine: Mine, order: [Int], capacities: Capacities) -> List<Bool> {
   flags
 }
 
-fn fill_years(mine: Mine, order: [Int], capacities: Capacities, hurried: Int) -> List<Int> {
+fn fill_years(mine: Mine, order: [Int], capacities: Capacities, rank: fn(Int) -> Int) -> List<Int> {
   var years = List.filled(mine.blocks.size, not_dug), uncovered = Uncovered(mine, order)
   var year = 0, blocks_left = order.size
   while blocks_left > 0 {
     year += 1
     left_at_start = blocks_left
     var digging_room = capacities.digging_in(year), plant_room = capacities.plant_in(year)
-    while uncovered.next_turn(digging_room, plant_room, hurried) is some(turn) {
+    while uncovered.next_turn(digging_room, plant_room, turn => rank(order[turn])) is some(turn) {
       block = order[turn]
       uncovered.dig(mine, block, turn)
       years[block] = year

@@ -7,6 +7,7 @@
 import ./grid { Cell }
 import ./min_tree { MinTree }
 import ./mine { Block, Mine }
+import ./stages { Stages }
 import ./units { Grade, Kilograms }
 
 data Load { ore: Kilograms = 0, waste: Kilograms = 0 }
@@ -44,13 +45,29 @@ type Excavation {
 
 // Each block comes after all those above it. Air is included, since cones pass through it.
 pub fn digging_order(mine: Mine, pit: [Bool]) -> List<Int> {
-  var excavation = Excavation(mine), order = List<Int>()
-  for column in 0..mine.grid.column_count() { excavation.choose_target(mine, pit, column) }
+  var excavation = Excavation(mine)
+  excavation.dig_out(mine, pit)
+}
 
-  while excavation.priorities.least() is some(column) {
-    target = excavation.columns[column].target else panic("only a target has a priority")
-    cut = excavation.blocks_of_cut(mine, Cell { ..mine.grid.cell(column), layer: target.layer })
-    for block in cut { excavation.dig(mine, pit, block) }
+// The same, but each stage is finished before the next one begins.
+pub fn order_by_stage(mine: Mine, stages: Stages) -> List<Int> {
+  var excavation = Excavation(mine), order = List<Int>()
+  for stage in 1..=stages.prices.size {
+    order.append(excavation.dig_out(mine, stages.pit_after(stage)))
+  }
+
+  order
+}
+
+// Digs what's left of this pit, and returns those blocks in order.
+fn Excavation.dig_out(edit self, mine: Mine, pit: [Bool]) -> List<Int> {
+  for column in 0..mine.grid.column_count() { @choose_target(mine, pit, column) }
+
+  var order = List<Int>()
+  while @priorities.least() is some(column) {
+    target = @columns[column].target else panic("only a target has a priority")
+    cut = @blocks_of_cut(mine, Cell { ..mine.grid.cell(column), layer: target.layer })
+    for block in cut { @dig(mine, pit, block) }
     order.append(cut)
   }
 

@@ -50,3 +50,17 @@ test "the order has each block of the pit once" (seed: u64) {
   blocks = List.filled_by(in_pit.size, block => block).filter(block => in_pit[block])
   expect digging_order(mine, in_pit).sorted() == blocks
 }
+
+test "by stage, the order has each block of the pit once, after its cover and all earlier stages" (
+  seed: u64,
+) {
+  world = random_world(seed, 7, 5, 5)
+  mine = world.mine()
+  found = stages.find(mine)
+  order = order_by_stage(mine, found)
+  expect order.sorted() == digging_order(mine, pit.find(mine)).sorted()
+  expect order.map(block => found.numbers[block]).is_sorted()
+  for turn, block in order {
+    mine.each_above(block, above => { expect order[..turn].has(above) })
+  }
+}

@@ -3,11 +3,17 @@
 // The usual order looks one cut ahead, so it mines out a thin bed before it opens a thicker one
 // that lies deeper. If that leaves the plant short, we also try to begin with the pit's core: the
 // part that can feed the plant with the most digging to spare, which then strips the rest.
+//
+// With a discount rate, we also try to dig stage by stage, and keep the plan that's worth most.
 import ./audit
 import ./capacities { Capacities }
+import ./economics { Percent }
 import ./mine { Mine }
 import ./pseudoflow
 import ./schedule { not_dug }
+import ./sequence
+import ./stages { Stages }
+import ./worth
 
 // Returns each block's year. `order` has the pit's blocks, each after all those above it.
 pub fn best_years(mine: Mine, order: [Int], capacities: Capacities) -> List<Int> {
@@ -22,6 +28,32 @@ pub fn best_years(mine: Mine, order: [Int], capacities: Capacities) -> List<Int>
   draft = schedule.earliest_years(mine, core_first, capacities) catch _ { return usual }
   if ore_delay(mine, draft) >= ore_delay(mine, usual) { return usual }
   schedule.refined(mine, core_first, capacities, draft)
+}
+
+// Returns the usual plan, unless digging the stages in turn is worth more.
+pub fn most_valuable(
+  mine: Mine,
+  usual: [Int],
+  stages: Stages,
+  capacities: Capacities,
+  rate: Percent,
+) -> List<Int> {
+  order = sequence.order_by_stage(mine, stages)
+  var turns = List.filled(mine.blocks.size, 0)
+  for turn, block in order { turns[block] = turn }
+
+  // Ore that lies open waits for the stripping of earlier stages, or else of all earlier cuts.
+  var best = copy usual
+  for ranks in [stages.numbers[..], turns[..]] {
+    draft = schedule.earliest_by_rank(mine, order, capacities, block => ranks[block]) catch _ {
+      continue
+    }
+
+    years = schedule.refined(mine, order, capacities, draft)
+    if worth.of_plan(mine, years, rate) > worth.of_plan(mine, best, rate) { best = years }
+  }
+
+  best
 }
 
 // The share of the digging that would have to be ore, in the years when the plant has room for

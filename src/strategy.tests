@@ -1,6 +1,6 @@
+import random
 import ./pit
-import ./sequence
-import ./worlds { random_world }
+import ./worlds { Row, World, random_world, section }
 
 type Capacity = Int where 4 <= it <= 30
 
@@ -20,4 +20,66 @@ test "the same blocks are dug, and ore comes no later on average than in the usu
 
   ore = world.rows.filter(row => row.is_ore())
   expect ore.sum(row => row.tonnes * (best[row.index(mine)] - usual[row.index(mine)])) <= 0
+}
+
+// A bed that gets richer as it dips, so that the usual order digs the poorest ore first.
+fn dipping_bed(edit rng: random.Rng) -> World {
+  var world = section(List.filled(9, ".".repeat(60)))
+  (dip, thickness) = (10 + rng.below(20), 2 + rng.below(2))
+  for edit row in world.rows {
+    row.tonnes = 8 + rng.below(5)
+    if 0 < row.layer - row.x / dip <= thickness { row.percent = 8 + row.x / 2 + rng.below(4) }
+  }
+
+  World { ..world, angle: [45, 60, 90][rng.below(3)] }
+}
+
+// What these rows are worth at 10%, if a year ends when the next one doesn't fit.
+fn worth_in_turn(rows: [Row], digging: Int, plant: Int) -> Int {
+  var profits: List<Int> = [0], dug = 0, fed = 0
+  for row in rows {
+    ore = if row.is_ore() { row.tonnes } else { 0 }
+    if dug + row.tonnes > digging or fed + ore > plant {
+      profits.push(0)
+      (dug, fed) = (0, 0)
+    }
+
+    (dug, fed) = (dug + row.tonnes, fed + ore)
+    profits[profits.size - 1] += row.value() * 100
+  }
+
+  worth.of_years(profits, 10).sum()
+}
+
+test "the plan is worth about as much as digging each stage in turn, by cuts or by layers" (
+  seed: u64,
+) {
+  var rng = random.new(seed)
+  world = dipping_bed(edit rng)
+  mine = world.mine()
+  plant = 80 + rng.below(80)
+  digging = plant + rng.below(3 * plant)
+  capacities = Capacities { digging: [digging], plant: [plant] }
+  order = sequence.digging_order(mine, pit.find(mine))
+  usual = best_years(mine, order, capacities)
+  found = stages.find(mine)
+  best = worth.of_plan(mine, most_valuable(mine, usual, found, capacities, 10), 10)
+
+  rock = Map.of(world.rock(), row => (row.index(mine), row))
+  for blocks in [copy order, order.sorted()] {
+    staged = blocks.sorted_by(block => found.numbers[block])
+    rows = staged.filter_map(block => rock.get(block).map(row => row))
+    expect 100 * best >= 99 * worth_in_turn(rows, digging, plant)
+  }
+}
+
+test "open ore waits while a richer stage is stripped, but only if that's worth more" {
+  (rate, year_of_open_ore) = each((10, 2), (0, 1))
+  var world = World { ..section(["1.", ".9"]), angle: 90 }
+  (world.rows[0].percent, world.rows[3].percent) = (8, 40)
+  mine = world.mine()
+  capacities = Capacities { digging: [20], plant: [10] }
+  usual = best_years(mine, sequence.digging_order(mine, pit.find(mine)), capacities)
+  years = most_valuable(mine, usual, stages.find(mine), capacities, Percent(rate))
+  expect years[world.rows[0].index(mine)] == year_of_open_ore
 }
