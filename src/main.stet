@@ -10,7 +10,7 @@ import ./economics { Economics, Percent, Price }
 import ./fate
 import ./maps
 import ./mine { Mine }
-import ./plan
+import ./plan { Plan }
 import ./report
 import ./rules
 import ./slope { BlockSize, Degrees, Slope }
@@ -27,6 +27,7 @@ data Options {
   min_grade: Percent = 0,  // the poorest rock that the plant accepts
   dig: Yearly,  // tonnes dug in year 1, then year 2 and so on; the last holds from then on
   plant: Yearly,  // tonnes of ore that the plant takes, by year like --dig
+  discount: Percent?,  // a yearly rate: dig the best ground first, and say what it's worth today
   protect: List<Area>,  // columns that are never dug, as x and y ranges: 3..5,10..12
   open_edges: Bool,  // take what's beyond the grid's sides for air, and not ground
   out: cli.File?,  // also save the blocks in digging order, as CSV
@@ -44,6 +45,7 @@ Options is cli.Cli {
   min_grade as "--min-grade PERCENT",
   dig as "--dig TONNES",
   plant as "--plant TONNES",
+  discount as "--discount PERCENT",
   protect as "--protect AREA",
   out as "-o --out FILE"
 }
@@ -132,9 +134,10 @@ fn is_block_model(file: Path, input: Path?, model: [u8]) -> Bool {
   stat.kind is :file and stat.size == model.size and io.read(file) == model
 }
 
-fn report_text(mine: Mine, years: [Int], capacities: Capacities, with_maps: Bool) -> Text {
-  fates = fate.fates(mine, years)
-  var sections: List<Text> = [report.yearly_table(mine, years, capacities)]
+fn report_text(mine: Mine, chosen: Plan, capacities: Capacities, with_maps: Bool) -> Text {
+  fates = fate.fates(mine, chosen.years)
+  var sections: List<Text> = [report.yearly_table(mine, chosen, capacities)]
+  if report.stage_table(mine, chosen) is some(table_of_stages) { sections.push(table_of_stages) }
   sections.push(report.ore_left_table(mine, fates))
   if with_maps { sections.append(maps.draw(mine, fates)) }
   sections.join("\n")
@@ -147,13 +150,13 @@ fn save_plan(path: Path, text: Str) {
 fn run(options: Options) {
   mine = read_mine(options)
   capacities = Capacities { digging: options.dig, plant: options.plant }
-  chosen = plan.make(mine, capacities) catch e { fail Failure.no_schedule("{e}") }
+  chosen = plan.make(mine, capacities, options.discount) catch e { fail Failure.no_schedule("{e}") }
   years = chosen.years
 
   // The file goes first, so that it's saved even if the report's reader stops early.
   if options.out is some(out) { save_plan(out.path(), dig_list.csv_text(mine, years)) }
 
-  io.with_stdout(add => add(report_text(mine, years, capacities, not options.no_maps))) catch e {
+  io.with_stdout(add => add(report_text(mine, chosen, capacities, not options.no_maps))) catch e {
     fail Failure.write_failed("the output is incomplete: {e}")
   }
 }

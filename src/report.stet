@@ -3,11 +3,15 @@ import unicode
 import ./capacities { Capacities }
 import ./fate { Fate, Reason }
 import ./mine { Mine }
+import ./plan { Discounting, Plan }
 import ./schedule { not_dug }
+import ./stages { no_stage }
 import ./totals { Totals }
-import ./units { Kilograms, money_text, tonnes_text }
+import ./units { Cents, Kilograms, money_text, tonnes_text }
+import ./worth
 
-pub fn yearly_table(mine: Mine, years: [Int], capacities: Capacities) -> Text {
+pub fn yearly_table(mine: Mine, plan: Plan, capacities: Capacities) -> Text {
+  years = plan.years
   var by_year = List.filled(years.max() else not_dug, Totals()), pit = Totals()
   for index, block in mine.blocks {
     if years[index] == not_dug { continue }
@@ -29,9 +33,64 @@ pub fn yearly_table(mine: Mine, years: [Int], capacities: Capacities) -> Text {
 
   rows.push(tonnage_cells("Total", pit))
   size = pit.blocks.with_noun("block", "blocks")
-  "The best pit has {size}, takes {by_year.size.with_noun("year", "years")} "
-    + "and earns {money_text(pit.value)}.\n\n"
-    + labeled_table(rows)
+  var summary = "The best pit has {size}, takes {by_year.size.with_noun("year", "years")} "
+    + "and earns {money_text(pit.value)}.\n"
+  if plan.discounting is some(discounting) {
+    worths = worth.of_years(by_year.map(totals => totals.value), discounting.rate)
+    summary.add(worth_summary(worths.sum(), discounting))
+    var cells = (worths + [worths.sum()]).map(amount => money_text(amount))
+    cells.insert(0, "Worth today")
+    after_profit = (rows[0].find("Profit") else panic("it's in the header")) + 1
+    for at, edit row in rows { row.insert(after_profit, cells[at]) }
+  }
+
+  "{summary}\n{labeled_table(rows)}"
+}
+
+fn worth_summary(total: Cents, discounting: Discounting) -> Text {
+  "At {discounting.rate}% a year it is worth {money_text(total)} today. "
+    + "In the usual order it would be worth {money_text(discounting.usual_worth)}.\n"
+    + if total < 0 { "At this rate the plan doesn't pay.\n" } else { "" }
+}
+
+data StageRow { totals: Totals = Totals(), first_year: Int = Int.max_value(), last_year: Int = 0 }
+
+// It's none if there's no discount rate, or nothing is dug.
+pub fn stage_table(mine: Mine, plan: Plan) -> Text? {
+  some(discounting) = plan.discounting else return none
+  prices = discounting.stages.prices
+  if prices.is_empty() { return none }
+
+  var by_stage = List.filled(prices.size, StageRow {})
+  for index, number in discounting.stages.numbers {
+    if number == no_stage or mine.blocks[index].mass == 0 { continue }
+    edit stage = by_stage[number - 1]
+    stage.totals.add(mine.blocks[index])
+    stage.first_year = min(stage.first_year, plan.years[index])
+    stage.last_year = max(stage.last_year, plan.years[index])
+  }
+
+  var rows: List<List<Text>> = [
+    [
+      "Stage", "From price", "Blocks", "Waste t", "Ore t", "P2O5 %", "Profit", "First year",
+      "Last year",
+    ],
+  ]
+  for earlier, stage in by_stage {
+    rows.push([
+      "{earlier + 1}",
+      money_text(prices[earlier].units),
+      stage.totals.blocks.with_commas(),
+      tonnes_text(stage.totals.waste),
+      tonnes_text(stage.totals.ore),
+      stage.totals.grade_text(),
+      money_text(stage.totals.value),
+      "{stage.first_year}",
+      "{stage.last_year}",
+    ])
+  }
+
+  labeled_table(rows)
 }
 
 pub fn ore_left_table(mine: Mine, fates: [Fate]) -> Text {
