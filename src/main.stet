@@ -54,16 +54,16 @@ Options is cli.Cli {
 type Failure = no_schedule(Text) | bad_input(Text) | write_failed(Text)
 
 // All that's ever saved is the digging order of an audited plan, for the mine that was read and the
-// capacities that were asked for.
+// capacities and discount rate that were asked for.
 claim before save_plan(_, text) {
   any read_mine(options) returned mine {
-    any plan.make(planned, capacities, _) returned made {
-      years = made.years
+    any plan.make(planned, capacities, discount) returned chosen {
       identical(planned, mine)
         and capacities.digging == options.dig
         and capacities.plant == options.plant
-        and rules.keeps_slope(mine, years)
-        and text == dig_list.csv_text(mine, years)
+        and discount == options.discount
+        and rules.keeps_slope(mine, chosen.years)
+        and text == dig_list.csv_text(mine, chosen)
     }
   }
 }
@@ -151,10 +151,9 @@ fn run(options: Options) {
   mine = read_mine(options)
   capacities = Capacities { digging: options.dig, plant: options.plant }
   chosen = plan.make(mine, capacities, options.discount) catch e { fail Failure.no_schedule("{e}") }
-  years = chosen.years
 
   // The file goes first, so that it's saved even if the report's reader stops early.
-  if options.out is some(out) { save_plan(out.path(), dig_list.csv_text(mine, years)) }
+  if options.out is some(out) { save_plan(out.path(), dig_list.csv_text(mine, chosen)) }
 
   io.with_stdout(add => add(report_text(mine, chosen, capacities, not options.no_maps))) catch e {
     fail Failure.write_failed("the output is incomplete: {e}")

@@ -465,6 +465,50 @@ test "if nothing is dug, a discount doesn't change the report" with scenarios {
   })
 }
 
+test "with a discount, the saved order gives each block's stage, also when nothing is dug"
+    with scenarios {
+  command = "- {upright} --dig 20 --plant 10 --discount 10 --out plan.csv"
+  columns = "year,x,y,layer,kind,tonnes,grade,profit,stage\n"
+  with_tool(() => {
+    expect run_command(command, input: graded(["15 0", "0 35"])).exit_code == 0
+    expect read_file("plan.csv")
+      == columns
+        + "1,2,1,1,waste,10,0,-20.00,1\n"
+        + "1,2,1,2,ore,10,35,230.00,1\n"
+        + "2,1,1,1,ore,10,15,30.00,2\n"
+
+    expect run_command(command, input: graded(["0 13"])).exit_code == 0
+    expect read_file("plan.csv") == columns
+  })
+}
+
+data StagedBlock { year: Int, tonnes: Int, grade: Int, stage: Int }
+
+StagedBlock is csv.Csv
+
+test "the table of stages adds up the saved plan's rows" (seed: u64) with scenarios {
+  command = "- {usual} --open-edges --dig 12 --plant 6 --discount 10 --no-maps -o plan.csv"
+  with_tool(() => {
+    lines = run_command(command, input: random_world(seed, 6, 5, 4).csv()).stdout
+      .lines()
+      .map(line => "{line}")
+    saved = csv.decode<StagedBlock>(read_file("plan.csv") else panic("it was saved"), ',')
+    heading = lines.find_where(line => line.starts_with("Stage"))
+    expect (heading is none) == saved.is_empty()
+
+    by_stage = saved.group_by(block => block.stage)
+    first_row = (heading else return) + 1
+    expect lines[first_row + by_stage.size] == ""
+    for stage, blocks in by_stage {
+      waste = blocks.sum(block => if block.grade > 5 { 0 } else { block.tonnes })
+      ore = blocks.sum(block => block.tonnes) - waste
+      cells = lines[first_row + stage - 1].words().list()
+      expect [0, 2, 3, 4, 7, 8].map(at => cells[at]).join(" ")
+        == "{stage} {blocks.size} {waste} {ore} {blocks[0].year} {blocks[blocks.size - 1].year}"
+    }
+  })
+}
+
 test "a discount is from 0 to 100, with at most two decimal places" with scenarios {
   with_tool(() => {
     for rate in ["100.01", "-0.01", "-5", "7.125", "10%", "ten", "1e-3", "1,5", "nan", ""] {

@@ -16,7 +16,7 @@ import ./worth
 pub data Plan {
   years: List<Int>,  // Each block's year, or `schedule.not_dug`.
   discounting: Discounting?,
-}
+} where if discounting is some(extra) { extra.stages.numbers.size == years.size }
 
 // What goes with a plan that was made for a discount rate.
 pub data Discounting { rate: Percent, usual_worth: Cents, stages: Stages }
