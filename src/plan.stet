@@ -48,6 +48,21 @@ pub fn make(mine: Mine, capacities: Capacities, discount: Percent? = none) -> Pl
   // The plan never loses money.
   claim if succeeds { rules.profit(mine, dug_blocks(result.years)) >= 0 }
 
+  // There's no plan only if there's no usual one, and a discount never makes the plan worth less.
+  claim if fails { strategy.best_years failed }
+  claim if succeeds {
+    any strategy.best_years returned usual {
+      match discount {
+        none => result.discounting is none and result.years == usual
+        some(rate) => result.discounting is some(discounting)
+          and discounting.rate == rate
+          and discounting.usual_worth == worth.of_plan(mine, usual, rate)
+          and (result.years == usual
+            or worth.of_plan(mine, result.years, rate) > discounting.usual_worth)
+      }
+    }
+  }
+
   in_pit = pit.find(mine)
   order = sequence.digging_order(mine, in_pit)
   var years = strategy.best_years(mine, order, capacities), discounting: Discounting? = none

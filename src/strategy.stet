@@ -38,6 +38,8 @@ pub fn most_valuable(
   capacities: Capacities,
   rate: Percent,
 ) -> List<Int> {
+  claim result == usual or worth.of_plan(mine, result, rate) > worth.of_plan(mine, usual, rate)
+
   order = sequence.order_by_stage(mine, stages)
   var turns = List.filled(mine.blocks.size, 0)
   for turn, block in order { turns[block] = turn }
