@@ -6,7 +6,7 @@
 import ./audit
 import ./mine { Mine }
 import ./pseudoflow { Payment, Solution }
-import ./rules { is_allowed_pit, is_off_limits, is_unbeaten, lies_above, profit, total_in }
+import ./rules { is_allowed_pit, is_off_limits, is_unbeaten, is_unbeaten_for, lies_above, total_in }
 
 // Returns a flag for each block, which is set if it's in the pit.
 pub fn find(mine: Mine) -> List<Bool> {
@@ -25,14 +25,23 @@ fn is_shown_best(mine: Mine, solution: Solution) -> Bool {
     solution.in_pit.size == mine.blocks.size and is_unbeaten(mine, solution.in_pit)
   }
 
+  is_shown_best_for(mine, mine.blocks.map(block => block.value), solution)
+}
+
+pub fn is_shown_best_for(mine: Mine, values: [Int], solution: Solution) -> Bool {
+  require values.size == mine.blocks.size
+  claim if result {
+    solution.in_pit.size == mine.blocks.size and is_unbeaten_for(mine, values, solution.in_pit)
+  }
+
   pit = solution.in_pit
   if pit.size != mine.blocks.size { return false }
 
-  var balances = mine.blocks.map(block => block.value)
+  var balances = copy values
   for payment in solution.payments {
-    invariant balances.size == pit.size and total_in(pit, balances) == profit(mine, pit)
+    invariant balances.size == pit.size and total_in(pit, balances) == total_in(pit, values)
     invariant every other: List<Bool> {
-      if is_allowed_pit(mine, other) { profit(mine, other) <= total_in(other, balances) }
+      if is_allowed_pit(mine, other) { total_in(other, values) <= total_in(other, balances) }
     }
 
     if not goes_upward(mine, payment) or pit[payment.from] != pit[payment.to] { return false }

@@ -63,11 +63,19 @@ pub fn make(mine: Mine, capacities: Capacities, discount: Percent? = none) -> Pl
     }
   }
 
+  // The stages are this mine's, and all together they are the pit that's dug.
+  claim if succeeds and result.discounting is some(discounting) {
+    (any stages.find(staged) returned found {
+      identical(staged, mine) and identical(found, discounting.stages)
+    }) and discounting.stages.pit_after(discounting.stages.prices.size) == dug_blocks(result.years)
+  }
+
   in_pit = pit.find(mine)
   order = sequence.digging_order(mine, in_pit)
   var years = strategy.best_years(mine, order, capacities), discounting: Discounting? = none
   if discount is some(rate) {
     found = stages.find(mine)
+    if found.pit_after(found.prices.size) != in_pit { panic("the stages aren't exactly the pit") }
     usual_worth = worth.of_plan(mine, years, rate)
     years = strategy.most_valuable(mine, years, found, capacities, rate)
     discounting = Discounting { rate, usual_worth, stages: found }

@@ -66,6 +66,13 @@ pub spec fn is_unbeaten(mine: Mine, pit: [Bool]) -> Bool {
   }
 }
 
+// The same, if the blocks had these values.
+pub spec fn is_unbeaten_for(mine: Mine, values: [Int], pit: [Bool]) -> Bool {
+  every other: List<Bool> {
+    if is_allowed_pit(mine, other) { total_in(other, values) <= total_in(pit, values) }
+  }
+}
+
 // A schedule has each block's year, which counts from 1, or 0 if the block stays in the ground.
 pub spec fn dug_blocks(years: [Int]) -> [Bool] { years.map(year => year >= 1) }
 

@@ -1,9 +1,12 @@
 // Divides the pit into stages, by the lowest share of the price at which each block would be dug.
 //
 // No block is worth less at a higher price, so the smallest best pit only grows as the price rises.
+import ./audit
 import ./economics { Price }
 import ./mine { Mine }
+import ./pit
 import ./pseudoflow { Forest }
+import ./rules { is_allowed_pit, is_unbeaten_for }
 import ./units { Hundredths }
 
 // The prices are 5%, 10% and so on of the full one.
@@ -18,23 +21,61 @@ pub data Stages {
 }
 
 pub fn find(mine: Mine) -> Stages {
+  // Stages 1 to n are a pit that may be dug, and no other earns more at stage n's price.
+  claim result.numbers.size == mine.blocks.size
+  claim every last in 1..result.prices.size + 1 { is_allowed_pit(mine, result.pit_after(last)) }
+  claim every at, price in result.prices {
+    price <= mine.economics.price
+      and is_unbeaten_for(mine, mine.values_at(price), result.pit_after(at + 1))
+  }
+
   var stages = Stages { prices: [], numbers: List.filled(mine.blocks.size, no_stage) }
   var values = mine.values_at(0), forest = Forest(mine, block => values[block])
-  for step in 1..=price_steps {
+  for step in 1..price_steps + 1 {
+    invariant stages.numbers.size == mine.blocks.size
+    invariant every number in stages.numbers { 0 <= number <= stages.prices.size }
+    invariant every at, price in stages.prices {
+      price <= mine.economics.price
+        and is_unbeaten_for(mine, mine.values_at(price), stages.pit_after(at + 1))
+    }
+
     price = Price(Hundredths.units(mine.economics.price.units * step / price_steps))
     lower_values = replace(edit values, mine.values_at(price))
     for block, value in values { forest.raise_value(mine, block, value - lower_values[block]) }
 
     // Air is only in a pit for the sake of rock below it, so it never makes a stage by itself.
-    in_pit = forest.solve(mine).in_pit
-    if in_pit == stages.pit_after(stages.prices.size) { continue }
-    stages.prices.push(price)
-    for block, edit number in stages.numbers {
-      if in_pit[block] and number == no_stage { number = stages.prices.size }
+    solution = forest.solve(mine)
+    if solution.in_pit == stages.pit_after(stages.prices.size) { continue }
+    if not pit.is_shown_best_for(mine, values, solution) {
+      panic("the solver's payments don't show that a stage's pit is the best")
     }
+
+    stages.add(price, solution.in_pit)
+  }
+
+  // The stages keep the rules if it would keep them to dig one stage a year.
+  if not audit.is_within_slope(mine, stages.numbers) { panic("a stage breaks the slope rule") }
+  if not audit.is_clear_of_off_limits(mine, stages.numbers) {
+    panic("a stage has forbidden ground")
   }
 
   stages
+}
+
+fn Stages.add(edit self, price: Price, in_pit: [Bool]) {
+  require in_pit.size == @numbers.size
+  proved require every number in @numbers { 0 <= number <= @prices.size }
+  claim @prices == old @prices + [price] and @numbers.size == in_pit.size
+  claim every number in @numbers { 0 <= number <= @prices.size }
+  claim @pit_after(@prices.size) == in_pit
+  claim every last in 1..@prices.size { @pit_after(last) == (old self).pit_after(last) }
+
+  @prices.push(price)
+  @numbers = List.filled_by(in_pit.size, block => {
+    if in_pit[block] and @numbers[block] == no_stage { @prices.size } else { @numbers[block] }
+  })
+
+  if @pit_after(@prices.size) != in_pit { panic("a higher price left out part of the pit") }
 }
 
 // Flags the blocks of stages 1 to `last`.
