@@ -29,17 +29,15 @@ weights.
 ## Other rules that a user would notice
 - Beyond the grid is ground, as high as the nearest column, unless `--open-edges` is given.
 - A block may be dug in the same year as one above it. Each year is dug from the top down.
-- When digging can't keep up, we try two orders and keep the one whose ore reaches the plant earlier
-  on average. That may trade a leaner first year for fuller ones. There is no stockpile.
-- Uneven blocks go into the first year that they fit. There is no exact search, for that or for a
-  plan where capacities fall below a block's weight.
-- A year's worth is its profit divided by (1 + rate/100) to the power of the year, rounded to the
-  cent with a half away from zero. A plan's worth is the sum of those.
-- A stage is the rock that 5%, 10% and so on of `--price`, rounded down to the cent, adds to the pit.
-- With `--discount`, the usual order is kept unless another is worth more.
+- The usual order may trade a leaner first year for fuller ones after it. There is no stockpile.
+- A year's worth is rounded with a half away from zero. A plan that's worth less than nothing is
+  said not to pay, and the exit code is still 0.
+- A price at which the losses would be too large to count still makes its stage, if it adds rock.
+- If nothing is dug, `--discount` changes only the saved order's header.
 - Ground that only breaks even is left where it is.
-- Cuts with the least waste in them go first, and between equals the richer ore. If that leaves the
-  plant short, the part of the pit with the most ore for its digging may go before the rest.
+- In the usual order, cuts with the least waste in them go first, and between equals the richer ore.
+  If that leaves the plant short, the part of the pit with the most ore for its digging may go
+  before the rest.
 - Blocks that later years can't take are hurried only if the usual order would strand one.
 - A pit is said to be one that "can't be finished" only if it has a block that no year could take.
 - Waste is dug as late as the plant's feed allows. So a year whose plant is short may still show
@@ -49,7 +47,8 @@ weights.
 - A block is dug whole, within one year, so a full year can be up to one block under its capacity.
 - Weights are rounded to the kilogram, grades to 0.0001% and each block's value to the cent. The
   tables show whole tonnes, so their rows may not add up exactly.
-- Prices, the slope, percentages and block sizes in options have at most two decimal places.
+- Prices, the slope, percentages and block sizes in options have at most two decimal places. That goes
+  by their value, so `10.000` and `1e1` are both 10.
 - Coordinates are within a million of 0, a deposit weighs at most 10^12 t, and its gains and losses
   add up to at most 10^16. These limits only keep the arithmetic exact.
 - A protected area may overhang the grid, but one that misses it altogether is refused as a mistake.

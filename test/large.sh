@@ -14,36 +14,50 @@ awk 'BEGIN {
   }
 }' > blocks.csv
 
-"$PROGRAM" blocks.csv --block-size 25x25x5 --slope 40 --price 220 --recovery 80 \
-  --mining-cost 3 --processing-cost 14 --dig 150000000 --plant 30000000 \
-  --protect 60..80,90..110 --out plan.csv > report.txt
-grep -q '^Layer 25' report.txt
+plan() {
+  "$PROGRAM" blocks.csv --block-size 25x25x5 --slope 40 --price 220 --recovery 80 \
+    --mining-cost 3 --processing-cost 14 --dig 150000000 --plant 30000000 \
+    --protect 60..80,90..110 --out plan.csv "$@" > report.txt
+  grep -q '^Layer 25' report.txt
+}
 
 # At this slope a block lies under the one above it, and under the four neighbors five layers up.
-awk -F, '
-  function refuse(why) { print why ": " $0; failed = 1; exit 1 }
-  FNR == 1 { next }
-  NR == FNR { in_ground[$1, $2, $3] = 1; next }
-  {
-    year = $1; x = $2; y = $3; layer = $4; up = layer - 5
-    if (!((x, y, layer) in in_ground)) refuse("dug twice")
-    if ((x, y, layer - 1) in in_ground) refuse("dug too early")
-    if ((x - 1, y, up) in in_ground || (x + 1, y, up) in in_ground) refuse("dug too early")
-    if ((x, y - 1, up) in in_ground || (x, y + 1, up) in in_ground) refuse("dug too early")
-    if (x >= 60 && x <= 80 && y >= 90 && y <= 110) refuse("protected")
-    delete in_ground[x, y, layer]
-    dug[year] += $6
-    if ($5 == "ore") ore[year] += $6
-  }
-  END {
-    if (failed) exit 1
-    if (year < 10) refuse("too short a plan")
-    for (each = 1; each <= year; each++) {
-      if (dug[each] > 150000000 || ore[each] > 30000000) refuse("year " each " is over capacity")
-      if (each < year && ore[each] < 30000000 - 6800) refuse("the plant is short in year " each)
+check_plan() {
+  awk -F, '
+    function refuse(why) { print why ": " $0; failed = 1; exit 1 }
+    FNR == 1 { next }
+    NR == FNR { in_ground[$1, $2, $3] = 1; next }
+    {
+      year = $1; x = $2; y = $3; layer = $4; up = layer - 5
+      if (!((x, y, layer) in in_ground)) refuse("dug twice")
+      if ((x, y, layer - 1) in in_ground) refuse("dug too early")
+      if ((x - 1, y, up) in in_ground || (x + 1, y, up) in in_ground) refuse("dug too early")
+      if ((x, y - 1, up) in in_ground || (x, y + 1, up) in in_ground) refuse("dug too early")
+      if (x >= 60 && x <= 80 && y >= 90 && y <= 110) refuse("protected")
+      delete in_ground[x, y, layer]
+      dug[year] += $6
+      if ($5 == "ore") ore[year] += $6
     }
-  }
-' blocks.csv plan.csv
+    END {
+      if (failed) exit 1
+      if (year < 10) refuse("too short a plan")
+      for (each = 1; each <= year; each++) {
+        if (dug[each] > 150000000 || ore[each] > 30000000) refuse("year " each " is over capacity")
+        if (each < year && ore[each] < 30000000 - 6800) refuse("the plant is short in year " each)
+      }
+    }
+  ' blocks.csv plan.csv
+}
+
+plan
+check_plan
+cut -d, -f2-8 plan.csv | sort > usual-pit.txt
+
+# With a discount, the same pit is dug by the same rules, and is worth more.
+plan --discount 10
+check_plan
+cut -d, -f2-8 plan.csv | sort | cmp - usual-pit.txt
+sed -n 2p report.txt | tr -d , | awk '{ exit !($8 + 0 > 1.03 * $NF) }'
 
 # With very uneven blocks and too little digging, it takes several rounds to bring ore forward. The
 # program audits its own plan, so this only has to succeed.
