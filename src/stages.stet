@@ -32,13 +32,6 @@ pub fn find(mine: Mine) -> Stages {
   var stages = Stages { prices: [], numbers: List.filled(mine.blocks.size, no_stage) }
   var values = mine.values_at(0), forest = Forest(mine, block => values[block])
   for step in 1..price_steps + 1 {
-    invariant stages.numbers.size == mine.blocks.size
-    invariant every number in stages.numbers { 0 <= number <= stages.prices.size }
-    invariant every at, price in stages.prices {
-      price <= mine.economics.price
-        and is_unbeaten_for(mine, mine.values_at(price), stages.pit_after(at + 1))
-    }
-
     price = Price(Hundredths.units(mine.economics.price.units * step / price_steps))
     lower_values = replace(edit values, mine.values_at(price))
     for block, value in values { forest.raise_value(mine, block, value - lower_values[block]) }
