@@ -77,7 +77,7 @@ pub fn make(mine: Mine, capacities: Capacities, discount: Percent? = none) -> Pl
     found = stages.find(mine)
     if found.pit_after(found.prices.size) != in_pit { panic("the stages aren't exactly the pit") }
     usual_worth = worth.of_plan(mine, years, rate)
-    years = strategy.most_valuable(mine, years, found, capacities, rate)
+    years = strategy.most_valuable(mine, order, years, found, capacities, rate)
     discounting = Discounting { rate, usual_worth, stages: found }
   }
 

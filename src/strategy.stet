@@ -30,9 +30,11 @@ pub fn best_years(mine: Mine, order: [Int], capacities: Capacities) -> List<Int>
   schedule.refined(mine, core_first, capacities, draft)
 }
 
-// Returns the usual plan, unless digging the stages in turn is worth more.
+// Returns the usual plan, which was made from `order`, unless digging the stages in turn is worth
+// more.
 pub fn most_valuable(
   mine: Mine,
+  order: [Int],
   usual: [Int],
   stages: Stages,
   capacities: Capacities,
@@ -40,22 +42,33 @@ pub fn most_valuable(
 ) -> List<Int> {
   claim result == usual or worth.of_plan(mine, result, rate) > worth.of_plan(mine, usual, rate)
 
-  order = sequence.order_by_stage(mine, stages)
+  // Cuts are chosen afresh within each stage. Open ore only waits for an earlier stage's waste.
+  afresh = sequence.order_by_stage(mine, stages)
+  best = improved(mine, usual, afresh, stages.numbers, capacities, rate)
+
+  // Or each stage keeps the usual order, which may open it at a better place, and all ore waits for
+  // its turn.
+  regrouped = order.sorted_by(block => stages.numbers[block])
   var turns = List.filled(mine.blocks.size, 0)
-  for turn, block in order { turns[block] = turn }
+  for turn, block in regrouped { turns[block] = turn }
+  improved(mine, best, regrouped, turns, capacities, rate)
+}
 
-  // Ore that lies open waits for the stripping of earlier stages, or else of all earlier cuts.
-  var best = copy usual
-  for ranks in [stages.numbers[..], turns[..]] {
-    draft = schedule.earliest_by_rank(mine, order, capacities, block => ranks[block]) catch _ {
-      continue
-    }
-
-    years = schedule.refined(mine, order, capacities, draft)
-    if worth.of_plan(mine, years, rate) > worth.of_plan(mine, best, rate) { best = years }
+// The plan for this order and these ranks if there is one and it's worth more, or else `best`.
+fn improved(
+  mine: Mine,
+  best: [Int],
+  order: [Int],
+  ranks: [Int],
+  capacities: Capacities,
+  rate: Percent,
+) -> List<Int> {
+  draft = schedule.earliest_by_rank(mine, order, capacities, block => ranks[block]) catch _ {
+    return best
   }
 
-  best
+  years = schedule.refined(mine, order, capacities, draft)
+  if worth.of_plan(mine, years, rate) > worth.of_plan(mine, best, rate) { years } else { best }
 }
 
 // The share of the digging that would have to be ore, in the years when the plant has room for

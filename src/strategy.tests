@@ -54,6 +54,14 @@ fn worth_in_turn(rows: [Row], digging: Int, plant: Int) -> Int {
 test "the plan is worth about as much as digging each stage in turn, by cuts or by layers" (
   seed: u64,
 ) {
+  compare_with_stage_by_stage(seed)
+}
+
+test "a large first stage is opened where the usual order opens it, if that's worth more" {
+  compare_with_stage_by_stage(each(3332261037209152229, 4970, 3402))
+}
+
+fn compare_with_stage_by_stage(seed: u64) {
   var rng = random.new(seed)
   world = dipping_bed(edit rng)
   mine = world.mine()
@@ -63,7 +71,7 @@ test "the plan is worth about as much as digging each stage in turn, by cuts or 
   order = sequence.digging_order(mine, pit.find(mine))
   usual = best_years(mine, order, capacities)
   found = stages.find(mine)
-  best = worth.of_plan(mine, most_valuable(mine, usual, found, capacities, 10), 10)
+  best = worth.of_plan(mine, most_valuable(mine, order, usual, found, capacities, 10), 10)
 
   rock = Map.of(world.rock(), row => (row.index(mine), row))
   for blocks in [copy order, order.sorted()] {
@@ -79,7 +87,8 @@ test "open ore waits while a richer stage is stripped, but only if that's worth 
   (world.rows[0].percent, world.rows[3].percent) = (8, 40)
   mine = world.mine()
   capacities = Capacities { digging: [20], plant: [10] }
-  usual = best_years(mine, sequence.digging_order(mine, pit.find(mine)), capacities)
-  years = most_valuable(mine, usual, stages.find(mine), capacities, Percent(rate))
+  order = sequence.digging_order(mine, pit.find(mine))
+  usual = best_years(mine, order, capacities)
+  years = most_valuable(mine, order, usual, stages.find(mine), capacities, Percent(rate))
   expect years[world.rows[0].index(mine)] == year_of_open_ore
 }
