@@ -3,7 +3,8 @@
 ## Open questions about the spec
 - **May rule 6 change a plan that's made without `--discount`?** We were asked both to keep those
   answers and to restore the rule for uneven blocks, which a few of them broke. We keep the rule,
-  so such a plan now gets some ore sooner. It took blocks that are a large part of a year's digging.
+  so such a plan now gets some ore sooner, and a very long one takes longer to make. We only saw
+  that where blocks are uneven and a year digs just a few of them.
 - **Which stripping does rule 6 cover, where blocks are uneven?** We say the short year's own waste
   and what still covers the ore, by their tonnes. We also try to move the waste above those. Trading
   blocks among years that are full could gain a little more, but needs an exact search.
@@ -47,8 +48,8 @@ weights.
 - A block is dug whole, within one year, so a full year can be up to one block under its capacity.
 - Weights are rounded to the kilogram, grades to 0.0001% and each block's value to the cent. The
   tables show whole tonnes, so their rows may not add up exactly.
-- Prices, the slope, percentages and block sizes in options have at most two decimal places. That goes
-  by their value, so `10.000` and `1e1` are both 10.
+- Prices, the slope, percentages and block sizes in options have at most two decimal places. That
+  goes by their value, so `10.000` and `1e1` are both 10.
 - Coordinates are within a million of 0, a deposit weighs at most 10^12 t, and its gains and losses
   add up to at most 10^16. These limits only keep the arithmetic exact.
 - A protected area may overhang the grid, but one that misses it altogether is refused as a mistake.
