@@ -1,13 +1,11 @@
 # Notes
 
 ## Open questions about the spec
-- **May rule 6 change a plan that's made without `--discount`?** We were asked both to keep those
-  answers and to restore the rule for uneven blocks, which a few of them broke. We keep the rule,
-  so such a plan now gets some ore sooner, and a very long one takes longer to make. We only saw
-  that where blocks are uneven and a year digs just a few of them.
-- **Which stripping does rule 6 cover, where blocks are uneven?** We say the short year's own waste
-  and what still covers the ore, by their tonnes. We also try to move the waste above those. Trading
-  blocks among years that are full could gain a little more, but needs an exact search.
+- **May `--yearly-cost` change which plan `--discount` keeps?** The ticket calls the cost only
+  bookkeeping, but the three plans that `--discount` tries can take different numbers of years. One
+  that wins before the cost can then be worth less than the usual order, which rule 8 forbids. So we
+  compare the same three by their worth after the cost. Where another one wins, the blocks' years
+  change in the report and the saved order. The pit, its stages and its profit never do.
 
 ## Rules that must always hold
 1. No block is dug before all the blocks that the slope rule puts above it.
@@ -17,11 +15,15 @@
 5. No other pit that keeps the slope and the protected areas earns more.
 6. The plant isn't left short while the year has the digging to spare for later ore and all that
    covers it. Nor is it because stripping was put off. Where blocks are uneven, that counts each
-   year's spare digging as less by the pit's heaviest block.
+   year's spare digging as less by the pit's heaviest block, and the stripping is the short year's
+   own waste and what still covers the ore, by their tonnes.
 7. The block model is never overwritten by `--out`, if it's given unchanged.
 8. With `--discount`, the plan is never worth less than the usual order, and is never refused where
-   that one is found.
+   that one is found. Both worths are after any yearly cost.
 9. Stages 1 to n together are exactly the best pit at stage n's price.
+10. Each year of the plan is charged the yearly cost exactly once: from year 1 to the last in which a
+    block is dug, even a year that digs nothing.
+11. The yearly cost never changes the pit or its stages.
 
 Rules 1 to 7 hold with `--discount` too. Rules 1 and 2 also hold of the saved order, line by line.
 All of them are about the finished plan, and the block model's rows with their own coordinates and
@@ -34,7 +36,9 @@ weights.
 - A year's worth is rounded with a half away from zero. A plan that's worth less than nothing is
   said not to pay, and the exit code is still 0.
 - A price at which the losses would be too large to count still makes its stage, if it adds rock.
-- If nothing is dug, `--discount` changes only the saved order's header.
+- The yearly cost is taken from a year's profit before that's discounted and rounded. Without
+  `--discount`, a loss after the cost is only shown as a negative amount.
+- If nothing is dug, `--discount` changes only the saved order's header, and nothing is charged.
 - Ground that only breaks even is left where it is.
 - In the usual order, cuts with the least waste in them go first, and between equals the richer ore.
   If that leaves the plant short, the part of the pit with the most ore for its digging may go
@@ -48,8 +52,8 @@ weights.
 - A block is dug whole, within one year, so a full year can be up to one block under its capacity.
 - Weights are rounded to the kilogram, grades to 0.0001% and each block's value to the cent. The
   tables show whole tonnes, so their rows may not add up exactly.
-- Prices, the slope, percentages and block sizes in options have at most two decimal places. That
-  goes by their value, so `10.000` and `1e1` are both 10.
+- Sums of money, the slope, percentages and block sizes in options have at most two decimal places.
+  That goes by their value, so `10.000` and `1e1` are both 10.
 - Coordinates are within a million of 0, a deposit weighs at most 10^12 t, and its gains and losses
   add up to at most 10^16. These limits only keep the arithmetic exact.
 - A protected area may overhang the grid, but one that misses it altogether is refused as a mistake.
