@@ -1,7 +1,7 @@
 // Makes the whole plan, and lets it out only if it passes the audit.
 import ./audit
 import ./capacities { Capacities }
-import ./economics { Percent }
+import ./economics { Percent, Price }
 import ./feed_audit
 import ./mine { Mine }
 import ./pit
@@ -15,13 +15,19 @@ import ./worth
 
 pub data Plan {
   years: List<Int>,  // Each block's year, or `schedule.not_dug`.
+  yearly_cost: Price?,
   discounting: Discounting?,
 } where if discounting is some(extra) { extra.stages.numbers.size == years.size }
 
 // What goes with a plan that was made for a discount rate.
 pub data Discounting { rate: Percent, usual_worth: Cents, stages: Stages }
 
-pub fn make(mine: Mine, capacities: Capacities, discount: Percent? = none) -> Plan {
+pub fn make(
+  mine: Mine,
+  capacities: Capacities,
+  discount: Percent? = none,
+  yearly_cost: Price? = none,
+) -> Plan {
   claim if succeeds { rules.keeps_slope(mine, result.years) }
   claim if succeeds { rules.spares_off_limits(mine, result.years) }
   claim if succeeds { rules.keeps_capacities(mine, result.years, capacities) }
@@ -45,20 +51,23 @@ pub fn make(mine: Mine, capacities: Capacities, discount: Percent? = none) -> Pl
   claim if succeeds { row_rules.spares_protected(mine, result.years) }
   claim if succeeds { row_rules.keeps_capacities(mine, result.years, capacities) }
 
-  // The plan never loses money.
+  // Before any yearly cost, the plan never loses money.
   claim if succeeds { rules.profit(mine, dug_blocks(result.years)) >= 0 }
 
   // There's no plan only if there's no usual one, and a discount never makes the plan worth less.
+  // Both worths are after the yearly cost.
   claim if fails { strategy.best_years failed }
+  claim if succeeds { result.yearly_cost == yearly_cost }
   claim if succeeds {
     any strategy.best_years returned usual {
       match discount {
         none => result.discounting is none and result.years == usual
         some(rate) => result.discounting is some(discounting)
           and discounting.rate == rate
-          and discounting.usual_worth == worth.of_plan(mine, usual, rate)
+          and discounting.usual_worth == worth.of_plan(mine, usual, rate, yearly_cost else 0)
           and (result.years == usual
-            or worth.of_plan(mine, result.years, rate) > discounting.usual_worth)
+            or worth.of_plan(mine, result.years, rate, yearly_cost else 0)
+              > discounting.usual_worth)
       }
     }
   }
@@ -76,8 +85,8 @@ pub fn make(mine: Mine, capacities: Capacities, discount: Percent? = none) -> Pl
   if discount is some(rate) {
     found = stages.find(mine)
     if found.pit_after(found.prices.size) != in_pit { panic("the stages aren't exactly the pit") }
-    usual_worth = worth.of_plan(mine, years, rate)
-    years = strategy.most_valuable(mine, order, years, found, capacities, rate)
+    usual_worth = worth.of_plan(mine, years, rate, yearly_cost else 0)
+    years = strategy.most_valuable(mine, order, years, found, capacities, rate, yearly_cost else 0)
     discounting = Discounting { rate, usual_worth, stages: found }
   }
 
@@ -100,5 +109,5 @@ pub fn make(mine: Mine, capacities: Capacities, discount: Percent? = none) -> Pl
   spec nothing = years.map(_ => false)
   prove rules.is_allowed_pit(mine, nothing) and rules.profit(mine, nothing) == 0
 
-  Plan { years, discounting }
+  Plan { years, yearly_cost, discounting }
 }

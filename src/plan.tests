@@ -10,11 +10,12 @@ test "a plan is always found, and keeps the rules as the model reads them" (
   digging: Capacity,
   plant: Capacity,
   discount: Percent?,
+  yearly_cost: Price?,
 ) {
   world = random_world(seed, 7, 5, 5)
   mine = world.mine()
   capacities = Capacities { digging: [first_year[0], digging], plant: [first_year[1], plant] }
-  years = make(mine, capacities, discount).years
+  years = make(mine, capacities, discount, yearly_cost).years
 
   rock = world.rock()
   dug = rock.filter(row => years[row.index(mine)] > 0)
@@ -95,6 +96,7 @@ test "a pit is called impossible just when it has a block that no year could tak
 test "with a discount, the plan is the usual one or is worth more, and fails only as that does" (
   seed: u64,
   rate: Percent,
+  yearly_cost: Price?,
 ) {
   var rng = random.new(seed)
   mine = with_heavy_blocks(edit rng).mine()
@@ -104,7 +106,7 @@ test "with a discount, the plan is the usual one or is worth more, and fails onl
   }
 
   usual = make(mine, capacities) catch e {
-    _ = make(mine, capacities, rate) catch with_discount {
+    _ = make(mine, capacities, rate, yearly_cost) catch with_discount {
       expect with_discount == e
       return
     }
@@ -112,8 +114,25 @@ test "with a discount, the plan is the usual one or is worth more, and fails onl
     panic("a plan was found only with the discount")
   }
 
-  chosen = make(mine, capacities, rate)
-  usual_worth = worth.of_plan(mine, usual.years, rate)
+  chosen = make(mine, capacities, rate, yearly_cost)
+  usual_worth = worth.of_plan(mine, usual.years, rate, yearly_cost else 0)
   expect chosen.discounting?.usual_worth == usual_worth
-  expect chosen.years == usual.years or worth.of_plan(mine, chosen.years, rate) > usual_worth
+  expect chosen.years == usual.years
+    or worth.of_plan(mine, chosen.years, rate, yearly_cost else 0) > usual_worth
+}
+
+test "a yearly cost never changes the pit or its stages, nor the years without a discount" (
+  seed: u64,
+  digging: Capacity,
+  plant: Capacity,
+  discount: Percent?,
+  yearly_cost: Price,
+) {
+  mine = random_world(seed, 6, 3, 4).mine()
+  capacities = Capacities { digging: [digging], plant: [plant] }
+  free = make(mine, capacities, discount)
+  charged = make(mine, capacities, discount, yearly_cost)
+  expect charged.years.map(year => year > 0) == free.years.map(year => year > 0)
+  expect charged.discounting?.stages == free.discounting?.stages
+  if discount is none { expect charged.years == free.years }
 }

@@ -5,9 +5,10 @@
 // part that can feed the plant with the most digging to spare, which then strips the rest.
 //
 // With a discount rate, we also try to dig stage by stage, and keep the plan that's worth most.
+// Those plans may take different numbers of years, so they're compared after the yearly cost.
 import ./audit
 import ./capacities { Capacities }
-import ./economics { Percent }
+import ./economics { Percent, Price }
 import ./mine { Mine }
 import ./pseudoflow
 import ./schedule { not_dug }
@@ -39,19 +40,22 @@ pub fn most_valuable(
   stages: Stages,
   capacities: Capacities,
   rate: Percent,
+  yearly_cost: Price,
 ) -> List<Int> {
-  claim result == usual or worth.of_plan(mine, result, rate) > worth.of_plan(mine, usual, rate)
+  claim result == usual
+    or worth.of_plan(mine, result, rate, yearly_cost)
+      > worth.of_plan(mine, usual, rate, yearly_cost)
 
   // Cuts are chosen afresh within each stage. Open ore only waits for an earlier stage's waste.
   afresh = sequence.order_by_stage(mine, stages)
-  best = improved(mine, usual, afresh, stages.numbers, capacities, rate)
+  best = improved(mine, usual, afresh, stages.numbers, capacities, rate, yearly_cost)
 
   // Or each stage keeps the usual order, which may open it at a better place, and all ore waits for
   // its turn.
   regrouped = order.sorted_by(block => stages.numbers[block])
   var turns = List.filled(mine.blocks.size, 0)
   for turn, block in regrouped { turns[block] = turn }
-  improved(mine, best, regrouped, turns, capacities, rate)
+  improved(mine, best, regrouped, turns, capacities, rate, yearly_cost)
 }
 
 // The plan for this order and these ranks if there is one and it's worth more, or else `best`.
@@ -62,13 +66,18 @@ fn improved(
   ranks: [Int],
   capacities: Capacities,
   rate: Percent,
+  yearly_cost: Price,
 ) -> List<Int> {
   draft = schedule.earliest_by_rank(mine, order, capacities, block => ranks[block]) catch _ {
     return best
   }
 
   years = schedule.refined(mine, order, capacities, draft)
-  if worth.of_plan(mine, years, rate) > worth.of_plan(mine, best, rate) { years } else { best }
+  if worth.of_plan(mine, years, rate, yearly_cost) > worth.of_plan(mine, best, rate, yearly_cost) {
+    years
+  } else {
+    best
+  }
 }
 
 // The share of the digging that would have to be ore, in the years when the plant has room for

@@ -71,7 +71,7 @@ fn compare_with_stage_by_stage(seed: u64) {
   order = sequence.digging_order(mine, pit.find(mine))
   usual = best_years(mine, order, capacities)
   found = stages.find(mine)
-  best = worth.of_plan(mine, most_valuable(mine, order, usual, found, capacities, 10), 10)
+  best = worth.of_plan(mine, most_valuable(mine, order, usual, found, capacities, 10, 0), 10, 0)
 
   rock = Map.of(world.rock(), row => (row.index(mine), row))
   for blocks in [copy order, order.sorted()] {
@@ -89,6 +89,19 @@ test "open ore waits while a richer stage is stripped, but only if that's worth 
   capacities = Capacities { digging: [20], plant: [10] }
   order = sequence.digging_order(mine, pit.find(mine))
   usual = best_years(mine, order, capacities)
-  years = most_valuable(mine, order, usual, stages.find(mine), capacities, Percent(rate))
+  years = most_valuable(mine, order, usual, stages.find(mine), capacities, Percent(rate), 0)
   expect years[world.rows[0].index(mine)] == year_of_open_ore
+}
+
+// Digging stage by stage gets the rich ore a year sooner, but takes four years and not three.
+test "a longer plan is only chosen if it pays for its extra year" {
+  (yearly_cost, last_year) = each((0, 4), (10, 4), (50, 3))
+  var world = World { ..section(["..", ".3", "93"]), angle: 90 }
+  world.rows[4].percent = 40
+  mine = world.mine()
+  capacities = Capacities { digging: [20], plant: [10] }
+  order = sequence.digging_order(mine, pit.find(mine))
+  usual = best_years(mine, order, capacities)
+  years = most_valuable(mine, order, usual, stages.find(mine), capacities, 10, Price(yearly_cost))
+  expect years.max() == last_year
 }

@@ -1,6 +1,6 @@
-// What a plan's profits are worth today, at a yearly discount rate.
+// What a plan earns after its yearly cost, and what that's worth today at a yearly discount rate.
 import big { Integer }
-import ./economics { Percent }
+import ./economics { Percent, Price }
 import ./mine { Mine }
 import ./schedule { not_dug }
 import ./units { Cents }
@@ -11,13 +11,18 @@ const whole = 10_000
 // The binary places of a discount factor. They leave the cent in doubt only at or very near a half.
 const factor_bits = 128
 
-pub fn of_plan(mine: Mine, years: [Int], rate: Percent) -> Cents {
-  var profits = List.filled(years.max() else not_dug, 0)
+pub fn of_plan(mine: Mine, years: [Int], rate: Percent, yearly_cost: Price) -> Cents {
+  of_years(after_cost(mine, years, yearly_cost), rate).sum()
+}
+
+// Each year's profit less the cost, from year 1 to the last in which a block is dug.
+pub fn after_cost(mine: Mine, years: [Int], yearly_cost: Price) -> List<Cents> {
+  var amounts = List.filled(years.max() else not_dug, -yearly_cost.units)
   for index, block in mine.blocks {
-    if years[index] != not_dug { profits[years[index] - 1] += block.value }
+    if years[index] != not_dug { amounts[years[index] - 1] += block.value }
   }
 
-  of_years(profits, rate).sum()
+  amounts
 }
 
 // Both lists begin with year 1. An exact factor grows longer with each year, which would make a

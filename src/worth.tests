@@ -46,5 +46,18 @@ test "a plan is worth the sum of its years, each rounded by itself" {
   for at, year in [1, 1, 3, 3] { years[world.rows[at].index(mine)] = year }
 
   // These are 16.667 and 11.574, and no block's worth is a whole number of cents either.
-  expect of_plan(mine, years, 20) == 16_67 + 11_57
+  expect of_plan(mine, years, 20, 0) == 16_67 + 11_57
+}
+
+test "each year up to the last is charged, even an idle one, before it's discounted and rounded" {
+  world = section(["1111"])
+  mine = world.mine()
+  var years = List.filled(mine.blocks.size, not_dug)
+  expect after_cost(mine, years, 10.01) == []
+
+  for at, year in [2, 2, 4] { years[world.rows[at].index(mine)] = year }
+  expect after_cost(mine, years, 10.01) == [-10_01, 9_99, -10_01, -1]
+
+  // Year 4's profit and cost, each rounded by itself, would be 4.82 and 4.83.
+  expect of_plan(mine, years, 20, 10.01) == -8_34 + 6_94 - 5_79 + 0
 }
