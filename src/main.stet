@@ -23,6 +23,7 @@ data Options {
   price: Price,  // for a tonne of recovered P2O5
   mining_cost: Price,  // for each tonne dug
   processing_cost: Price,  // for each tonne of ore
+  yearly_cost: Price?,  // for each year of the plan, whatever it digs
   recovery: Percent = 100,  // how much of the ore's P2O5 the plant recovers
   min_grade: Percent = 0,  // the poorest rock that the plant accepts
   dig: Yearly,  // tonnes dug in year 1, then year 2 and so on; the last holds from then on
@@ -41,6 +42,7 @@ Options is cli.Cli {
   price as "--price MONEY",
   mining_cost as "--mining-cost MONEY",
   processing_cost as "--processing-cost MONEY",
+  yearly_cost as "--yearly-cost MONEY",
   recovery as "--recovery PERCENT",
   min_grade as "--min-grade PERCENT",
   dig as "--dig TONNES",
@@ -54,14 +56,15 @@ Options is cli.Cli {
 type Failure = no_schedule(Text) | bad_input(Text) | write_failed(Text)
 
 // All that's ever saved is the digging order of an audited plan, for the mine that was read and the
-// capacities and discount rate that were asked for.
+// capacities, discount rate and yearly cost that were asked for.
 claim before save_plan(_, text) {
   any read_mine(options) returned mine {
-    any plan.make(planned, capacities, discount) returned chosen {
+    any plan.make(planned, capacities, discount, yearly_cost) returned chosen {
       identical(planned, mine)
         and capacities.digging == options.dig
         and capacities.plant == options.plant
         and discount == options.discount
+        and yearly_cost == options.yearly_cost
         and rules.keeps_slope(mine, chosen.years)
         and text == dig_list.csv_text(mine, chosen)
     }
@@ -150,7 +153,9 @@ fn save_plan(path: Path, text: Str) {
 fn run(options: Options) {
   mine = read_mine(options)
   capacities = Capacities { digging: options.dig, plant: options.plant }
-  chosen = plan.make(mine, capacities, options.discount) catch e { fail Failure.no_schedule("{e}") }
+  chosen = plan.make(mine, capacities, options.discount, options.yearly_cost) catch e {
+    fail Failure.no_schedule("{e}")
+  }
 
   // The file goes first, so that it's saved even if the report's reader stops early.
   if options.out is some(out) { save_plan(out.path(), dig_list.csv_text(mine, chosen)) }

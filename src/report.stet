@@ -35,16 +35,28 @@ pub fn yearly_table(mine: Mine, plan: Plan, capacities: Capacities) -> Text {
   size = pit.blocks.with_noun("block", "blocks")
   var summary = "The best pit has {size}, takes {by_year.size.with_noun("year", "years")} "
     + "and earns {money_text(pit.value)}.\n"
+  after_cost = worth.after_cost(mine, years, plan.yearly_cost else 0)
+  if plan.yearly_cost is some(cost) {
+    summary.add("After a yearly cost of {money_text(cost.units)} ")
+    summary.add("it earns {money_text(after_cost.sum())}.\n")
+    add_money_column(edit rows, "After cost", after_cost)
+  }
+
   if plan.discounting is some(discounting) {
-    worths = worth.of_years(by_year.map(totals => totals.value), discounting.rate)
+    worths = worth.of_years(after_cost, discounting.rate)
     summary.add(worth_summary(worths.sum(), discounting))
-    var cells = (worths + [worths.sum()]).map(amount => money_text(amount))
-    cells.insert(0, "Worth today")
-    after_profit = (rows[0].find("Profit") else panic("it's in the header")) + 1
-    for at, edit row in rows { row.insert(after_profit, cells[at]) }
+    add_money_column(edit rows, "Worth today", worths)
   }
 
   "{summary}\n{labeled_table(rows)}"
+}
+
+// Adds each year's amount and their total to the yearly table, after its other sums of money.
+fn add_money_column(edit rows: List<List<Text>>, heading: Str, amounts: List<Cents>) {
+  var cells = (amounts + [amounts.sum()]).map(amount => money_text(amount))
+  cells.insert(0, heading)
+  column = rows[0].find("Digging used") else panic("it's in the header")
+  for at, edit row in rows { row.insert(column, cells[at]) }
 }
 
 fn worth_summary(total: Cents, discounting: Discounting) -> Text {
