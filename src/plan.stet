@@ -79,6 +79,12 @@ pub fn make(
     }) and discounting.stages.pit_after(discounting.stages.prices.size) == dug_blocks(result.years)
   }
 
+  // The pit and its stages go by the mine alone, so the yearly cost never changes them.
+  claim if succeeds { dug_blocks(result.years) == pit.find(mine) }
+  claim if succeeds and result.discounting is some(discounting) {
+    identical(discounting.stages, stages.find(mine))
+  }
+
   in_pit = pit.find(mine)
   order = sequence.digging_order(mine, in_pit)
   var years = strategy.best_years(mine, order, capacities), discounting: Discounting? = none

@@ -106,6 +106,12 @@ pub spec fn ore_dug(blocks: [Block], years: [Int], year: Int, end: Int) -> Int {
   })
 }
 
+pub spec fn value_dug(blocks: [Block], years: [Int], year: Int, end: Int) -> Int {
+  require end <= blocks.size, end <= years.size
+
+  range_list(0, end).sum(block => if years[block] == year { blocks[block].value } else { 0 })
+}
+
 pub spec fn kilograms_allowed(tonnes: [Tonnes], year: Int) -> Int {
   require year >= 1, tonnes.size > 0
 

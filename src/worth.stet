@@ -2,6 +2,7 @@
 import big { Integer }
 import ./economics { Percent, Price }
 import ./mine { Mine }
+import ./rules { dug_blocks, value_dug }
 import ./schedule { not_dug }
 import ./units { Cents }
 
@@ -17,8 +18,25 @@ pub fn of_plan(mine: Mine, years: [Int], rate: Percent, yearly_cost: Price) -> C
 
 // Each year's profit less the cost, from year 1 to the last in which a block is dug.
 pub fn after_cost(mine: Mine, years: [Int], yearly_cost: Price) -> List<Cents> {
+  require years.size == mine.blocks.size
+  claim (every year in years { year <= result.size })
+    and (result.size == 0 or years.has(result.size))
+  claim every earlier, amount in result {
+    amount == value_dug(mine.blocks, years, earlier + 1, years.size) - yearly_cost.units
+  }
+
+  // In all, no year's cost is missed or charged twice, and no block's profit is either.
+  claim result.sum() == rules.profit(mine, dug_blocks(years)) - result.size * yearly_cost.units
+
   var amounts = List.filled(years.max() else not_dug, -yearly_cost.units)
   for index, block in mine.blocks {
+    invariant every earlier, amount in amounts {
+      amount == value_dug(mine.blocks, years, earlier + 1, index) - yearly_cost.units
+    }
+
+    invariant amounts.sum() + amounts.size * yearly_cost.units
+      == range_list(0, index).sum(at => if years[at] >= 1 { mine.blocks[at].value } else { 0 })
+
     if years[index] != not_dug { amounts[years[index] - 1] += block.value }
   }
 
