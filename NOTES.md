@@ -21,8 +21,8 @@
 8. With `--discount`, the plan is never worth less than the usual order, and is never refused where
    that one is found. Both worths are after any yearly cost.
 9. Stages 1 to n together are exactly the best pit at stage n's price.
-10. Each year of the plan is charged the yearly cost exactly once: from year 1 to the last in which a
-    block is dug, even a year that digs nothing.
+10. Each year of the plan is charged the yearly cost exactly once: from year 1 to the last in which
+    a block is dug, even a year that digs nothing.
 11. The yearly cost never changes the pit or its stages.
 
 Rules 1 to 7 hold with `--discount` too. Rules 1 and 2 also hold of the saved order, line by line.

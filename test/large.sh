@@ -59,6 +59,15 @@ check_plan
 cut -d, -f2-8 plan.csv | sort | cmp - usual-pit.txt
 sed -n 2p report.txt | tr -d , | awk '{ exit !($8 + 0 > 1.03 * $NF) }'
 
+# The largest yearly cost leaves the pit and its stages alone, and is charged once for each year.
+cut -d, -f2-9 plan.csv | sort > stages.txt
+plan --discount 10 --yearly-cost 1000000000
+check_plan
+cut -d, -f2-9 plan.csv | sort | cmp - stages.txt
+last_year=$(tail -n 1 plan.csv | cut -d, -f1)
+cents_earned() { sed -n "$1s/.* earns //p" report.txt | tr -d ,.; }
+[ "$(cents_earned 2)" -eq $(($(cents_earned 1) - last_year * 100000000000)) ]
+
 # With very uneven blocks and too little digging, it takes several rounds to bring ore forward. The
 # program audits its own plan, so this only has to succeed.
 awk -F, -v OFS=, 'BEGIN { srand(2) } NR > 1 { $4 = int(1 + rand() * rand() * 20000) } { print }' \

@@ -11,6 +11,7 @@ options="--block-size 25x25x10 --slope 35 --price 180 --recovery 80 --mining-cos
 "$PROGRAM" dipping-bed.csv $options --out plan.csv > report.txt
 [ "$(wc -l < plan.csv)" -eq 448 ]
 "$PROGRAM" dipping-bed.csv $options --discount 10 >> report.txt
+"$PROGRAM" dipping-bed.csv $options --yearly-cost 500000 >> report.txt
 
 sed -n '/^The report begins/,/^\*\*The block model/s/^    //p' "$project/README.md" > shown.txt
 [ -s shown.txt ]
