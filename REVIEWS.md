@@ -61,3 +61,60 @@ They use `--block-size 10x10x10 --slope 90 --price 100 --mining-cost 1 --process
 The owner has already accepted that more digging capacity can cost worth. It can cost far more than
 README.md's example does: 25% more capacity took one barely profitable flat bed from 3.34 million to
 1.60 million at 10%.
+
+## 2027-01-09, second review, of commit 68f6474
+
+One new bug, which is about feeding the plant. No panic or wrong sum was found. The code is the same
+as in the review above, so its findings still stand. This one looked at the years, and not the pit.
+
+### What was tried
+- 5,600 random deposits of up to 1,232 blocks, most of them in three dimensions, against an
+  independent model. It checked rule 6 for even and uneven blocks, that no waste could wait, and the
+  table of ore left behind. A third were also run with their rows shuffled, and a third with one
+  roomy year and then too little capacity. All agreed.
+- 4,900 dipping and faulted deposits, against a plain sweep from one side. The sweep finished sooner
+  in 11, once by 5 years. That led to the bug.
+- For time, 250 deposits with ramp-ups, shutdowns and thin or oblong blocks, and long strips, a long
+  section and 2,000 protected areas. None was slow. On a million blocks without `--yearly-cost`, the
+  output and the time are as they were before that option.
+- Each way of writing the options, `--out` to a named pipe, a folder and an appended log, a full
+  disk under the report, and a block model replaced during a run.
+
+### Bug: one barren block in an upper bed starves a plant that could be kept full
+This is two flat beds in equal blocks. The upper one has a single barren block.
+
+    awk 'BEGIN { print "x,y,layer,tonnes,grade"
+      for (l = 1; l <= 23; l++) for (y = 1; y <= 50; y++) for (x = 1; x <= 50; x++)
+        print x "," y "," l ",10000," ((l >= 18 || (l == 4 && !(x == 25 && y == 25))) ? 25 : 1)
+    }' > tmp/barren.csv
+    tmp/main tmp/barren.csv --block-size 25x25x10 --slope 30 --price 180 --recovery 80 \
+      --mining-cost 3 --processing-cost 10 --dig 6000000 --plant 1000000 --no-maps
+
+**The right answer** has the plant full, or nearly, in every year but the last, and takes 56 years.
+SPEC.md asks for "years that keep the processing plant fed", and the digging can keep up here. The
+program itself finds such a plan for the same file if `--discount 10` is added. It also does without
+that option, for the same pit, if the barren block is made ore.
+
+**The program feeds the plant 42%, 100%, 100%, 82% and 73%** in the first five years, and takes 57
+years. At 10%, that plan is worth 69.5 million, against 87.2 million for the one that's kept full.
+
+With tighter digging the plant stands empty for years. Make the grid 60 by 60, with 2,000 t blocks
+and the upper bed in layers 7 to 9, barren at x 30, y 30. Begin the lower bed at layer 20. Use
+`--block-size 10x10x10 --slope 45 --dig 1200000 --plant 400000`, at the same prices. **The plant
+gets nothing for seven years.** Without the barren column it gets 6%, 42%, 58%, 66%, 69%, 71% and
+75% in those years.
+
+README.md's limits of the order only excuse a short plant "when digging can't keep up", which covers
+the second case but not the first. Its list of what's only tested does say that "some other order
+may feed it better". This is still counted as a bug, since barren spots and faults are ordinary, and
+no planner would expect one block in 29,556 to cost a year's feed.
+
+### For the owner to decide
+1. **Cover that barely counts as ore can make a paying mine "not pay".** README.md says that a block
+   is ore if it earns more than its processing costs, and all ore has to go through the plant. Take
+   20 by 20 columns of 10,000 t blocks, with four layers of cover over one of 28%. Give
+   `--block-size 25x25x10 --slope 35 --price 180 --recovery 80 --mining-cost 4 --processing-cost 14
+   --dig 2500000 --plant 500000 --open-edges --discount 10 --yearly-cost 1000000`. With the cover at
+   9.7%, the plan takes 9 years and is worth 9,077,356.86. At 9.8% it takes 40 years and is worth
+   -6,697,633.78, and the report says that it doesn't pay. `--min-grade 10` gives the first plan
+   back, but nothing points the planner to that. Should the report or README.md?
