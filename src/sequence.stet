@@ -4,6 +4,7 @@
 // and all that's left above it. We keep taking the cut with the smallest share of waste. A cut
 // makes those beside it cheaper, so in a flat bed the pit grows from one opening, as a strip mine
 // does.
+import ./cone { Cone }
 import ./grid { Cell }
 import ./min_tree { MinTree }
 import ./mine { Block, Mine }
@@ -36,6 +37,7 @@ fn Target.priority(self) -> Int {
 data Column { floor: Int = 0, target: Target? = none }  // `floor` is the next layer to be dug.
 
 type Excavation {
+  cone: Cone,
   columns: List<Column>,
   priorities: MinTree,  // This has a slot for each column.
 
@@ -79,6 +81,7 @@ fn Excavation.new(mine: Mine) -> Excavation {
   var overhead = List.filled(column_count, Load {})
   for index, block in mine.blocks { overhead.push(overhead[index].plus(Load.of(block))) }
   Excavation {
+    cone: Cone(mine),
     columns: List.filled(column_count, Column {}),
     priorities: MinTree(column_count),
     overhead,
@@ -87,13 +90,10 @@ fn Excavation.new(mine: Mine) -> Excavation {
 
 // Visits the lowest cell of the cut in each column where some of the cut is left.
 fn Excavation.each_column_of_cut(self, mine: Mine, target: Cell, visit: fn(Int, Int)) {
-  for offset in mine.cone_floor {
-    if offset.rise > target.layer { break }
-    lowest = target.above(offset)
-    if not mine.grid.has(lowest) { continue }
-    column = mine.grid.column(lowest)
-    if @columns[column].floor <= lowest.layer { visit(column, lowest.layer) }
-  }
+  @cone.each_column(mine.grid, target, target.layer, (column, rise) => {
+    lowest = target.layer - rise
+    if @columns[column].floor <= lowest { visit(column, lowest) }
+  })
 }
 
 // These are listed from the top down.
@@ -146,13 +146,10 @@ fn Excavation.dig(edit self, mine: Mine, pit: [Bool], block: Int) {
 }
 
 fn Excavation.lighten_cuts_below(edit self, mine: Mine, cell: Cell, load: Load) {
-  for offset in mine.cone_floor {
-    highest = cell.below(offset)
-    if highest.layer >= mine.grid.layers { break }
-    if not mine.grid.has(highest) { continue }
-    column = mine.grid.column(highest)
-    if @columns[column].target is some(target) and target.layer >= highest.layer {
-      @set_target(column, Target { ..target, cut: target.cut.minus(load) })
+  @cone.each_column(mine.grid, cell, mine.grid.layers - 1 - cell.layer, (column, rise) => {
+    if edit @columns[column].target is some(target) and target.layer >= cell.layer + rise {
+      target.cut = target.cut.minus(load)
+      @priorities.set(column, target.priority())
     }
-  }
+  })
 }

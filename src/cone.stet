@@ -1,0 +1,29 @@
+// The slope's cone as rows of columns, which is quick to walk where most of it is off the grid.
+import ./grid { Cell, Grid }
+import ./mine { Mine }
+
+// For each distance along y and then along x, the rise to the cone's lowest cell in that column.
+pub type Cone { rises: List<List<Int>> }
+
+pub fn Cone.new(mine: Mine) -> Cone {
+  quarter = mine.cone_floor.filter(offset => offset.dx >= 0 and offset.dy >= 0)
+  var rises = List<List<Int>>()
+  for offset in quarter.sorted_by(each_offset => each_offset.dx) {
+    rises.grow_to(offset.dy + 1, [])
+    rises[offset.dy].push(offset.rise)
+  }
+
+  Cone { rises }
+}
+
+// Visits each column that a cone reaches within `height` layers of the cell, and gives its rise.
+pub fn Cone.each_column(self, grid: Grid, cell: Cell, height: Int, visit: fn(Int, Int)) {
+  rows = @rises.partition_point(row => row[0] <= height)
+  for y in max(cell.y - rows + 1, 0)..min(cell.y + rows, grid.length) {
+    row = @rises[(y - cell.y).abs()]
+    reach = row.partition_point(rise => rise <= height)
+    for x in max(cell.x - reach + 1, 0)..min(cell.x + reach, grid.width) {
+      visit(y * grid.width + x, row[(x - cell.x).abs()])
+    }
+  }
+}
