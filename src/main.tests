@@ -261,11 +261,13 @@ test "wherever the grid begins, the plan is the same, and the table adds up its 
   })
 }
 
-// A cross-section of 10 t blocks, from each column's grades.
-fn graded(columns: [Str]) -> Text {
+// A cross-section of equal blocks, from each column's grades.
+fn graded(columns: [Str], tonnes: Int = 10) -> Text {
   var text: Text = header
   for x, grades in columns {
-    for layer, grade in grades.words().list() { text.add("{x + 1},1,{layer + 1},10,{grade}\n") }
+    for layer, grade in grades.words().list() {
+      text.add("{x + 1},1,{layer + 1},{tonnes},{grade}\n")
+    }
   }
 
   text
@@ -750,5 +752,30 @@ test "the report charges each year of the saved plan once" (seed: u64, cost: Sma
     first_row = (lines.find_where(line => line.starts_with("Year")) else panic("it's printed")) + 1
     expect lines[1] == "After a yearly cost of {cost}.00 it earns {expected[last_year]}."
     for at, amount in expected { expect lines[first_row + at].words().list()[6] == amount }
+  })
+}
+
+const plain = "--block-size 10x10x10 --open-edges {prices} --no-maps"
+
+test "a barren column doesn't leave the plant short" with scenarios {
+  bed = "0 25 25 0 25"
+  blocks = graded([bed, bed, bed, "0 0 0 0 25", bed], tonnes: 100)
+  expected = """
+    The best pit has 25 blocks, takes 5 years and earns 23,500.00.
+
+    Year   Dug t  Waste t  Ore t  P2O5 %     Profit  Digging used  Plant fed
+    1        600      300    300   25.00   5,400.00        100.0%     100.0%
+    2        600      300    300   25.00   5,400.00        100.0%     100.0%
+    3        600      300    300   25.00   5,400.00        100.0%     100.0%
+    4        600      300    300   25.00   5,400.00        100.0%     100.0%
+    5        100        0    100   25.00   1,900.00         16.7%      33.3%
+    Total  2,500    1,200  1,300   25.00  23,500.00
+
+    No ore is left behind.
+
+    """
+  with_tool(() => {
+    expect run_command("- {plain} --slope 45 --dig 600 --plant 300", input: blocks)
+      == CommandResult { stdout: expected }
   })
 }
