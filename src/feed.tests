@@ -316,6 +316,55 @@ test "if either of two beds could go first and keep the plant full, the plan is 
   }
 }
 
+// Two flat beds under sloping walls. The upper one has up to this many barren blocks or columns.
+fn spotted_beds(edit rng: random.Rng, spot_count: Size) -> World {
+  (width, length) = if rng.below(2) == 0 { (8 + rng.below(16), 1) } else { (6 + rng.below(4), 6) }
+  (upper, thickness) = (2 + rng.below(2), 1 + rng.below(2))
+  lower = upper + thickness + 1 + rng.below(3)
+  spots = List.filled_by(spot_count, _ => {
+    (1 + rng.below(width), 1 + rng.below(length), upper + rng.below(thickness))
+  })
+
+  var rows = List<Row>()
+  for layer in 1..=lower + rng.below(3) {
+    for y in 1..=length {
+      for x in 1..=width {
+        is_barren = spots.any(spot => (spot.0, spot.1) == (x, y) and layer <= spot.2)
+        is_ore = layer >= lower or (upper <= layer < upper + thickness and not is_barren)
+        rows.push(Row { x, y, layer, tonnes: 10, percent: if is_ore { 30 } else { 0 } })
+      }
+    }
+  }
+
+  World { rows }
+}
+
+// The fewest blocks a year that keep the plant full, if the ore is taken in the order of the rows.
+fn digging_for_sweep(world: World, plant: Int) -> Int {
+  var left = copy world.rows, needed = plant
+  for earlier, ore in world.rows.filter(row => row.is_ore()) {
+    left.retain(row => row != ore and not world.is_above(row, ore))
+    needed = max(needed, (world.rows.size - left.size).ceil_div(earlier / plant + 1))
+  }
+
+  needed
+}
+
+// Which cuts fill a year exactly is a packing problem. So the sweep has a block a year to spare,
+// and each spot after the first may cost the plant one block in all.
+test "wherever an upper bed is barren, the plant is full if a plain sweep would keep it so" (
+  seed: u64,
+) {
+  var rng = random.new(seed)
+  for spot_count in [1, 1, 2, 3] {
+    world = spotted_beds(edit rng, spot_count)
+    plant = 2 + rng.below(8)
+    digging = digging_for_sweep(world, plant) + 1
+    fed = yearly_ore(world, Capacities { digging: [10 * digging], plant: [10 * plant] })
+    expect fed[..fed.size - 1].sum(ore => plant - ore / 10) < spot_count
+  }
+}
+
 test "the largest capacity can go unused for ten thousand years" {
   world = section(["9".repeat(10_000)])
   capacities = Capacities { digging: [units.max_tonnes], plant: [10] }
