@@ -1,11 +1,7 @@
 # Notes
 
 ## Open questions about the spec
-- **May `--yearly-cost` change which plan `--discount` keeps?** The ticket calls the cost only
-  bookkeeping, but the three plans that `--discount` tries can take different numbers of years. One
-  that wins before the cost can then be worth less than the usual order, which rule 8 forbids. So we
-  compare the same three by their worth after the cost. Where another one wins, the blocks' years
-  change in the report and the saved order. The pit, its stages and its profit never do.
+None.
 
 ## Rules that must always hold
 1. No block is dug before all the blocks that the slope rule puts above it.
@@ -36,13 +32,15 @@ weights.
 - A year's worth is rounded with a half away from zero. A plan that's worth less than nothing is
   said not to pay, and the exit code is still 0.
 - A price at which the losses would be too large to count still makes its stage, if it adds rock.
+- The yearly cost may change which plan `--discount` keeps, even for a cent.
 - The yearly cost is taken from a year's profit before that's discounted and rounded. Without
   `--discount`, a loss after the cost is only shown as a negative amount.
 - If nothing is dug, `--discount` changes only the saved order's header, and nothing is charged.
 - Ground that only breaks even is left where it is.
 - In the usual order, cuts with the least waste in them go first, and between equals the richer ore.
   If that leaves the plant short, the part of the pit with the most ore for its digging may go
-  before the rest.
+  before the rest. If it's still a whole block short, a deep cut may also wait until the ore above
+  it has been dug, so that a barren spot doesn't open the lower bed too soon.
 - Blocks that later years can't take are hurried only if the usual order would strand one.
 - A pit is said to be one that "can't be finished" only if it has a block that no year could take.
 - Waste is dug as late as the plant's feed allows. So a year whose plant is short may still show

@@ -4,6 +4,10 @@
 // and all that's left above it. We keep taking the cut with the smallest share of waste. A cut
 // makes those beside it cheaper, so in a flat bed the pit grows from one opening, as a strip mine
 // does.
+//
+// A cut may hold other ore, which makes a deep one look cheap although most of its waste comes
+// first. A barren spot in an upper bed offers such a cut from the start. So a target can be made to
+// wait until that ore is gone.
 import ./cone { Cone }
 import ./grid { Cell }
 import ./min_tree { MinTree }
@@ -23,7 +27,14 @@ fn Load.minus(self, other: Load) -> Load {
   Load { ore: @ore - other.ore, waste: @waste - other.waste }
 }
 
-data Target { layer: Int, grade: Grade, cut: Load }
+// Which of the other ore in its cut a target waits for.
+pub type Waiting =
+  | for_nothing
+  | for_missing_beds  // The ore in the layers where its own column still has only waste.
+  | for_all_ore
+
+// `awaited` is that ore's weight. It's all the cut's other ore from the layer `top` down.
+data Target { layer: Int, grade: Grade, cut: Load, top: Int, awaited: Kilograms }
 
 const million = 1_000_000
 
@@ -37,23 +48,24 @@ fn Target.priority(self) -> Int {
 data Column { floor: Int = 0, target: Target? = none }  // `floor` is the next layer to be dug.
 
 type Excavation {
+  waiting: Waiting,
   cone: Cone,
   columns: List<Column>,
-  priorities: MinTree,  // This has a slot for each column.
+  priorities: MinTree,  // This has a slot for each column, which is empty while its target waits.
 
   // For each cell, all that was above it in its column at the start. It has an extra layer below.
   overhead: List<Load>,
 }
 
 // Each block comes after all those above it. Air is included, since cones pass through it.
-pub fn digging_order(mine: Mine, pit: [Bool]) -> List<Int> {
-  var excavation = Excavation(mine)
+pub fn digging_order(mine: Mine, pit: [Bool], waiting: Waiting = :for_nothing) -> List<Int> {
+  var excavation = Excavation(mine, waiting)
   excavation.dig_out(mine, pit)
 }
 
 // The same, but each stage is finished before the next one begins.
 pub fn order_by_stage(mine: Mine, stages: Stages) -> List<Int> {
-  var excavation = Excavation(mine), order = List<Int>()
+  var excavation = Excavation(mine, :for_nothing), order = List<Int>()
   for stage in 1..=stages.prices.size {
     order.append(excavation.dig_out(mine, stages.pit_after(stage)))
   }
@@ -76,11 +88,12 @@ fn Excavation.dig_out(edit self, mine: Mine, pit: [Bool]) -> List<Int> {
   order
 }
 
-fn Excavation.new(mine: Mine) -> Excavation {
+fn Excavation.new(mine: Mine, waiting: Waiting) -> Excavation {
   column_count = mine.grid.column_count()
   var overhead = List.filled(column_count, Load {})
   for index, block in mine.blocks { overhead.push(overhead[index].plus(Load.of(block))) }
   Excavation {
+    waiting,
     cone: Cone(mine),
     columns: List.filled(column_count, Column {}),
     priorities: MinTree(column_count),
@@ -106,33 +119,41 @@ fn Excavation.blocks_of_cut(self, mine: Mine, target: Cell) -> List<Int> {
   blocks.sorted()
 }
 
-fn Excavation.load_of_cut(self, mine: Mine, target: Cell) -> Load {
-  var load = Load.of(mine.blocks[mine.grid.index(target)])
-  @each_column_of_cut(mine, target, (column, lowest) => {
-    dug = @overhead[mine.grid.index_in(column, @columns[column].floor)]
-    load = load.plus(@overhead[mine.grid.index_in(column, lowest + 1)].minus(dug))
+// What's left of a column between these layers, with both included.
+fn Excavation.load_left(self, mine: Mine, column: Int, top: Int, lowest: Int) -> Load {
+  higher = @overhead[mine.grid.index_in(column, max(top, @columns[column].floor))]
+  @overhead[mine.grid.index_in(column, lowest + 1)].minus(higher)
+}
+
+fn Excavation.new_target(self, mine: Mine, block: Int) -> Target {
+  cell = mine.grid.cell(block)
+  top = match @waiting {
+    :for_nothing => cell.layer
+    :for_missing_beds => @columns[mine.grid.column(cell)].floor
+    :for_all_ore => 0
+  }
+
+  var cut = Load.of(mine.blocks[block]), awaited = 0
+  @each_column_of_cut(mine, cell, (column, lowest) => {
+    cut = cut.plus(@load_left(mine, column, 0, lowest))
+    if top <= lowest { awaited += @load_left(mine, column, top, lowest).ore }
   })
 
-  load
+  Target { layer: cell.layer, grade: mine.blocks[block].grade, cut, top, awaited }
 }
 
 fn Excavation.choose_target(edit self, mine: Mine, pit: [Bool], column: Int) {
+  @columns[column].target = none
+  @priorities.clear(column)
   for layer in @columns[column].floor..mine.grid.layers {
     block = mine.grid.index_in(column, layer)
     if not pit[block] { break }
     if mine.blocks[block].kind is not :ore { continue }
-    cut = @load_of_cut(mine, mine.grid.cell(block))
-    @set_target(column, Target { layer, grade: mine.blocks[block].grade, cut })
+    target = @new_target(mine, block)
+    @columns[column].target = target
+    if target.awaited == 0 { @priorities.set(column, target.priority()) }
     return
   }
-
-  @columns[column].target = none
-  @priorities.clear(column)
-}
-
-fn Excavation.set_target(edit self, column: Int, target: Target) {
-  @columns[column].target = target
-  @priorities.set(column, target.priority())
 }
 
 fn Excavation.dig(edit self, mine: Mine, pit: [Bool], block: Int) {
@@ -149,7 +170,8 @@ fn Excavation.lighten_cuts_below(edit self, mine: Mine, cell: Cell, load: Load) 
   @cone.each_column(mine.grid, cell, mine.grid.layers - 1 - cell.layer, (column, rise) => {
     if edit @columns[column].target is some(target) and target.layer >= cell.layer + rise {
       target.cut = target.cut.minus(load)
-      @priorities.set(column, target.priority())
+      if cell.layer >= target.top { target.awaited -= load.ore }
+      if target.awaited == 0 { @priorities.set(column, target.priority()) }
     }
   })
 }

@@ -1,10 +1,10 @@
 import ./pit
 import ./worlds { Row, World, random_world, section }
 
-fn ordered_rows(world: World) -> List<Row> {
+fn ordered_rows(world: World, waiting: Waiting = :for_nothing) -> List<Row> {
   mine = world.mine()
   rows = Map.of(world.rock(), row => (row.index(mine), row))
-  digging_order(mine, pit.find(mine)).filter_map(block => rows.get(block).map(row => row))
+  digging_order(mine, pit.find(mine), waiting).filter_map(block => rows.get(block).map(row => row))
 }
 
 test "a flat bed is opened in one place, and then needs one waste block for each of ore" {
@@ -17,13 +17,21 @@ test "of two blocks that lie open, the richer goes first" {
   expect ordered_rows(section(["3.8"])).map(row => row.x) == [3, 1]
 }
 
+test "waiting for missing beds only changes the order of flat beds if one has a barren spot" {
+  (upper, is_same) = each(("9999999", true), ("999.999", false))
+  world = section([".......", upper, upper, ".......", "9999999"])
+  expect (ordered_rows(world, :for_missing_beds) == ordered_rows(world)) == is_same
+}
+
 // The same choices, with every cut worked out afresh.
-fn plain_order(world: World, take left: List<Row>) -> List<Row> {
+fn plain_order(world: World, waits: Bool, take left: List<Row>) -> List<Row> {
   var order = List<Row>()
   loop {
     ore = left.filter(row => row.is_ore())
-    targets =
-      ore.filter(row => not ore.any(o => (o.x, o.y) == (row.x, row.y) and o.layer < row.layer))
+    targets = ore.filter(row => {
+      not ore.any(o => world.is_above(o, row) and (waits or (o.x, o.y) == (row.x, row.y)))
+    })
+
     best = targets.min_by(target => {
       cut = left.filter(row => row == target or world.is_above(row, target))
       waste = cut.sum(row => if row.is_ore() { 0 } else { row.tonnes })
@@ -37,18 +45,19 @@ fn plain_order(world: World, take left: List<Row>) -> List<Row> {
 }
 
 test "the running totals choose the same cuts as working each one out" (seed: u64) {
+  waits = each(false, true)
   world = random_world(seed, 5, 4, 5)
   mine = world.mine()
   in_pit = pit.find(mine)
-  expect ordered_rows(world)
-    == plain_order(world, world.rock().filter(row => in_pit[row.index(mine)]))
+  expect ordered_rows(world, if waits { :for_all_ore } else { :for_nothing })
+    == plain_order(world, waits, world.rock().filter(row => in_pit[row.index(mine)]))
 }
 
-test "the order has each block of the pit once" (seed: u64) {
+test "the order has each block of the pit once" (seed: u64, waiting: Waiting) {
   mine = random_world(seed, 9, 8, 7).mine()
   in_pit = pit.find(mine)
   blocks = List.filled_by(in_pit.size, block => block).filter(block => in_pit[block])
-  expect digging_order(mine, in_pit).sorted() == blocks
+  expect digging_order(mine, in_pit, waiting).sorted() == blocks
 }
 
 test "by stage, the order has each block of the pit once, after its cover and all earlier stages" (

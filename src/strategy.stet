@@ -3,6 +3,8 @@
 // The usual order looks one cut ahead, so it mines out a thin bed before it opens a thicker one
 // that lies deeper. If that leaves the plant short, we also try to begin with the pit's core: the
 // part that can feed the plant with the most digging to spare, which then strips the rest.
+// If the plant is still short, we try that with two more orders, in which a deep cut waits for the
+// ore above it.
 //
 // With a discount rate, we also try to dig stage by stage, and keep the plan that's worth most.
 // Those plans may take different numbers of years, so they're compared after the yearly cost.
@@ -12,8 +14,9 @@ import ./economics { Percent, Price }
 import ./mine { Mine }
 import ./pseudoflow
 import ./schedule { not_dug }
-import ./sequence
+import ./sequence { Waiting }
 import ./stages { Stages }
+import ./units { Kilograms }
 import ./worth
 
 // Returns each block's year. `order` has the pit's blocks, each after all those above it.
@@ -25,9 +28,32 @@ pub fn best_years(mine: Mine, order: [Int], capacities: Capacities) -> List<Int>
   // If no part can keep the plant full, the part that's better than average comes closest.
   if not in_core.has(true) { in_core = richer_part(mine, usual, ore_share(mine, order)) }
 
+  var best = with_core_first(mine, usual, order, in_core, capacities)
+  heaviest = order.map(block => mine.blocks[block].ore_mass()).max() else panic("a year is short")
+  for waiting in [Waiting.for_all_ore, :for_missing_beds] {
+    // A plant that's within a block of full isn't put at risk to get its ore a little sooner.
+    if years_with_room(mine, best, capacities, heaviest).is_empty() { break }
+    other = sequence.digging_order(mine, usual.map(year => year != not_dug), waiting)
+    if other != order {
+      best = with_core_first(mine, best, other, in_core, capacities)
+    }
+  }
+
+  best
+}
+
+// The plan that digs the core in this order and then the rest, if that gets the ore sooner on
+// average, or else `best`.
+fn with_core_first(
+  mine: Mine,
+  best: [Int],
+  order: [Int],
+  in_core: [Bool],
+  capacities: Capacities,
+) -> List<Int> {
   core_first = order.sorted_by(block => not in_core[block])
-  draft = schedule.earliest_years(mine, core_first, capacities) catch _ { return usual }
-  if ore_delay(mine, draft) >= ore_delay(mine, usual) { return usual }
+  draft = schedule.earliest_years(mine, core_first, capacities) catch _ { return best }
+  if ore_delay(mine, draft) >= ore_delay(mine, best) { return best }
   schedule.refined(mine, core_first, capacities, draft)
 }
 
@@ -80,15 +106,24 @@ fn improved(
   }
 }
 
+// The years before the last in which the plant could take this much more.
+fn years_with_room(mine: Mine, years: [Int], capacities: Capacities, ore: Kilograms) -> List<Int> {
+  (_, ores) = audit.dug_by_year(mine, years)
+  var found = List<Int>()
+  for year in 1..(years.max() else not_dug) {
+    if (ores.get(year) else 0) + ore <= capacities.plant_in(year) { found.push(year) }
+  }
+
+  found
+}
+
 // The share of the digging that would have to be ore, in the years when the plant has room for
 // another block. It's none if only the last year is short.
 fn ore_share_needed(mine: Mine, years: [Int], capacities: Capacities) -> F64? {
-  (_, ores) = audit.dug_by_year(mine, years)
   lightest =
     try mine.blocks.filter_map(block => if block.kind is :ore { block.mass } else { none }).min()
   var plant = 0.0, digging = 0.0
-  for year in 1..(years.max() else not_dug) {
-    if (ores.get(year) else 0) + lightest > capacities.plant_in(year) { continue }
+  for year in years_with_room(mine, years, capacities, lightest) {
     plant += F64(capacities.plant_in(year))
     digging += F64(capacities.digging_in(year))
   }
