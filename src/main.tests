@@ -10,6 +10,7 @@ const header = "x,y,layer,tonnes,grade\n"
 const prices = "--price 100 --mining-cost 1 --processing-cost 5"
 const usual = "--block-size 10x10x10 --slope 45 {prices}"
 const roomy = "{usual} --dig 1000 --plant 1000"
+const plain = "--block-size 10x10x10 --open-edges {prices} --no-maps"
 
 fn with_tool(scene: fn()) {
   bed = section([".......", ".999..1"]).csv()
@@ -164,6 +165,28 @@ test "however the block model arrives, --out replaces any file but one that hold
     expect read_file("model.csv") == blocks and read_file("copy.csv") == blocks
     expect result.exit_code == if out == "other.csv" { 0 } else { 2 }
     expect (read_file("other.csv") == same_size) == (out != "other.csv")
+  })
+}
+
+test "--out doesn't replace a block model that was filtered on its way in" with scenarios {
+  model = "\u{feff}grade,\"x\", y ,layer,tonnes,year\n30,1,1,1,100,2019\n20,2,1,1,100,2021\n"
+  options = "{plain} --slope 90 --dig 200 --plant 200"
+  expected = """
+    The best pit has 2 blocks, takes 1 year and earns 3,800.00.
+
+    Year   Dug t  Waste t  Ore t  P2O5 %    Profit  Digging used  Plant fed
+    1        200        0    200   25.00  3,800.00        100.0%     100.0%
+    Total    200        0    200   25.00  3,800.00
+
+    No ore is left behind.
+
+    """
+  with_tool(() => {
+    write_file("model.csv", model)
+    expect run_command("- {options} --out model.csv", input: "{header}1,1,1,100,30\n")
+      == refusal("--out would overwrite a block model")
+    expect read_file("model.csv") == model
+    expect run_command("model.csv {options}") == CommandResult { stdout: expected }
   })
 }
 
@@ -754,8 +777,6 @@ test "the report charges each year of the saved plan once" (seed: u64, cost: Sma
     for at, amount in expected { expect lines[first_row + at].words().list()[6] == amount }
   })
 }
-
-const plain = "--block-size 10x10x10 --open-edges {prices} --no-maps"
 
 test "a barren column doesn't leave the plant short" with scenarios {
   bed = "0 25 25 0 25"

@@ -30,7 +30,8 @@ ln dipping-bed.csv hard-link.csv
 ln -s dipping-bed.csv link.csv
 for out in dipping-bed.csv hard-link.csv link.csv; do
   for command in '"$PROGRAM" dipping-bed.csv' '< dipping-bed.csv "$PROGRAM" -' \
-    'cat dipping-bed.csv | "$PROGRAM" -' 'cat dipping-bed.csv | "$PROGRAM" /dev/stdin'; do
+    'cat dipping-bed.csv | "$PROGRAM" -' 'cat dipping-bed.csv | "$PROGRAM" /dev/stdin' \
+    'awk -F, "NR == 1 || \$1 <= 20" dipping-bed.csv | "$PROGRAM" -'; do
     code=0
     eval "$command" '$options --out "$out"' > report.txt 2> err || code=$?
     cmp "$out" "$project/examples/dipping-bed.csv"
