@@ -1,5 +1,6 @@
 // These tests run the real main on a simulated machine.
 import csv
+import random
 import server/scenarios { CommandResult, check_all_or_nothing, read_file, run_command, write_file }
 import ./worlds { Row, random_world, section }
 import ./units
@@ -187,6 +188,35 @@ test "--out doesn't replace a block model that was filtered on its way in" with 
       == refusal("--out would overwrite a block model")
     expect read_file("model.csv") == model
     expect run_command("model.csv {options}") == CommandResult { stdout: expected }
+  })
+}
+
+const model_columns: List<Text> = ["x", "y", "layer", "tonnes", "grade"]
+
+// A file of one block. Its columns come in any order and spelling, and one may be misnamed.
+fn odd_model(edit rng: random.Rng) -> Text {
+  extras: List<Text> = ["year", "kind", "profit", "", "\"a,\nb\"", "n".repeat(5000)]
+  var names = model_columns.map(name => {
+    [name, "\"{name}\"", " {name}\t", "\" {name}\""][rng.below(4)]
+  })
+
+  if rng.below(4) == 0 { names[rng.below(5)] = ["X", "layers", ""][rng.below(3)] }
+  names.append(extras.filter(_ => rng.below(3) == 0))
+  rng.shuffle(edit names)
+  (start, end) = (["", "\u{feff}", "\n\r\n"][rng.below(3)], ["\n", "\r\n"][rng.below(2)])
+  "{start}{names.join(",")}{end}{names.map(_ => "1").join(",")}{end}"
+}
+
+test "--out spares a file just when the program could plan from it" (seed: u64) with scenarios {
+  var rng = random.new(seed)
+  text = odd_model(edit rng)
+  input = each("-", "bed.csv")
+  with_tool(() => {
+    write_file("other.csv", text)
+    is_model = run_command("other.csv {roomy}").exit_code == 0
+    result = run_command("{input} {roomy} -o other.csv", input: graded(["0 30"]))
+    expect result.exit_code == if is_model { 2 } else { 0 }
+    expect (read_file("other.csv") == text) == is_model
   })
 }
 
