@@ -1,7 +1,8 @@
 # Notes
 
 ## Open questions about the spec
-None.
+- **Is a saved order still "exactly" one after a spreadsheet has saved it again?** We go by the
+  header's bytes. With quotes, a byte-order mark or CR LF, it counts as a block model and is spared.
 
 ## Rules that must always hold
 1. No block is dug before all the blocks that the slope rule puts above it.
@@ -13,7 +14,7 @@ None.
    covers it. Nor is it because stripping was put off. Where blocks are uneven, that counts each
    year's spare digging as less by the pit's heaviest block, and the stripping is the short year's
    own waste and what still covers the ore, by their tonnes.
-7. The block model is never overwritten by `--out`, if it's given unchanged.
+7. `--out` never replaces a block model, however the input arrived.
 8. With `--discount`, the plan is never worth less than the usual order, and is never refused where
    that one is found. Both worths are after any yearly cost.
 9. Stages 1 to n together are exactly the best pit at stage n's price.
@@ -59,5 +60,5 @@ weights.
 - Ore that's left for several reasons is counted under the first of: protected, needs protected
   ground removed, near the edge, too poor, too costly to uncover.
 - A layer with no digging and no ore has no map.
-- `--out` replaces its file all at once. It refuses a file with the very bytes of the block model,
-  even if that came through a pipe. It can't recognize one that was filtered on the way.
+- `--out` replaces its file all at once. It also refuses a saved order that's this run's input,
+  even through a pipe, and an ordinary file that it can't read, since that may be a block model.

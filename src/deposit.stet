@@ -167,6 +167,13 @@ pub fn read_rows(text: Str) -> List<Row> {
   csv.decode<Row>(text, ',', csv.RecordOptions { trim_cells: true })
 }
 
+const padding = ascii_set(" \t")
+
+// Whether a header with these cells has all of a block model's columns, as `read_rows` finds them.
+pub fn has_columns(header: [Text]) -> Bool {
+  csv.column_names<Row>().all(name => header.any(cell => cell.trim_chars(padding) == name))
+}
+
 fn lay_out(take rows: List<Row>) -> Deposit {
   claim if succeeds { identical(result.rows, old rows) }
 

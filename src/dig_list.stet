@@ -7,13 +7,14 @@ import ./units { Hundredths }
 
 type GradeInPercent = Decimal(4)
 
+const plain_header = "year,x,y,layer,kind,tonnes,grade,profit\n"
+const header_with_stages = "year,x,y,layer,kind,tonnes,grade,profit,stage\n"
+
 fn header(plan: Plan) -> Str {
-  if plan.discounting is none {
-    "year,x,y,layer,kind,tonnes,grade,profit\n"
-  } else {
-    "year,x,y,layer,kind,tonnes,grade,profit,stage\n"
-  }
+  if plan.discounting is none { plain_header } else { header_with_stages }
 }
+
+pub fn is_header(text: Str) -> Bool { text == plain_header or text == header_with_stages }
 
 // Whether the text is the header, and then a line for each of these blocks and nothing else.
 pub spec fn lists(text: [u8], mine: Mine, plan: Plan, order: [Int]) -> Bool {

@@ -1,5 +1,6 @@
 // The command: it reads the options and the block model, and prints the report.
 import cli
+import csv
 import io
 import system
 import ./area { Area }
@@ -123,18 +124,43 @@ fn read_mine(options: Options) -> Mine {
 }
 
 fn check_output(out: Path, input: Path?, model: [u8]) {
-  is_input = is_block_model(out, input, model) catch e { fail Failure.bad_input("{e}") }
+  is_input = is_same_model(out, input, model) catch e { fail Failure.bad_input("{e}") }
   if is_input {
     fail Failure.bad_input("--out would overwrite the block model")
   }
+
+  is_model = has_model_header(out) catch e { fail Failure.bad_input("{e}") }
+  if is_model {
+    fail Failure.bad_input("--out would overwrite a block model")
+  }
 }
 
-fn is_block_model(file: Path, input: Path?, model: [u8]) -> Bool {
+fn is_same_model(file: Path, input: Path?, model: [u8]) -> Bool {
   if input is some(path) and io.is_same_file(path, file) { return true }
 
   // A pipe doesn't tell which file the model came from, so we also go by what this one holds.
   stat = io.stat(file) else return false
   stat.kind is :file and stat.size == model.size and io.read(file) == model
+}
+
+// A saved order has a block model's columns too, so it's told apart by its exact header. We read no
+// further than the header, and the file needn't be UTF-8.
+fn has_model_header(file: Path) -> Bool {
+  if io.stat(file)?.kind != :file { return false }
+
+  var lines = io.reader(file), rows = csv.line_reader(','), text_so_far = ""
+  rows.max_row_bytes = system.no_limit
+  while lines.read_until('\n') is some(bytes) {
+    line = "{bytes.utf8_lossy()}\n"
+    text_so_far.add(line)
+    match rows.add_line(line) {
+      :need_input => {}
+      :row => return deposit.has_columns(rows.row) and not dig_list.is_header(text_so_far)
+      :invalid(_) => break
+    }
+  }
+
+  false
 }
 
 fn report_text(mine: Mine, chosen: Plan, capacities: Capacities, with_maps: Bool) -> Text {

@@ -220,6 +220,33 @@ test "--out spares a file just when the program could plan from it" (seed: u64) 
   })
 }
 
+test "a saved order is replaced, but not one whose header has been changed" with scenarios {
+  columns = "year,x,y,layer,kind,tonnes,grade,profit"
+  (text, exit_code) = each(
+    ("{columns}\n1,1,1,1,ore,100,30,2400.00\n", 0),
+    ("{columns},stage\n", 0),
+    ("{columns}", 0),
+    ("", 0),
+    ("{columns},owner\n", 2),
+    ("{columns}\r\n", 2),
+    ("\u{feff}{columns}\n", 2),
+  )
+  with_tool(() => {
+    write_file("plan.csv", text)
+    expect Int(run_command("bed.csv {roomy} -o plan.csv").exit_code) == exit_code
+    expect (read_file("plan.csv") == text) == (exit_code == 2)
+  })
+}
+
+test "a block model is spared even if it's damaged, empty or not UTF-8" with scenarios {
+  rest = each("", "\n1,\"2\n", ",caf")
+  with_tool(() => {
+    write_file("old.csv", concat([header.trim(), rest, if rest == "" { [] } else { [0xe9] }]))
+    expect run_command("bed.csv {roomy} -o old.csv")
+      == refusal("--out would overwrite a block model")
+  })
+}
+
 test "whatever fails, the saved plan is the old one or the new one" with scenarios {
   with_tool(() => {
     write_file("plan.csv", "an earlier plan")
