@@ -21,8 +21,10 @@
 10. Each year of the plan is charged the yearly cost exactly once: from year 1 to the last in which
     a block is dug, even a year that digs nothing.
 11. The yearly cost never changes the pit or its stages.
+12. Closing the mine after its usual plan has finished never costs us the plan. That's the usual
+    plan without the zeros that end `--dig` and `--plant`.
 
-Rules 1 to 7 hold with `--discount` too. Rules 1 and 2 also hold of the saved order, line by line.
+Rules 1 to 7 and 12 hold with `--discount` too. Rules 1 and 2 also hold of the saved order, line by line.
 All of them are about the finished plan, and the block model's rows with their own coordinates and
 weights.
 
@@ -43,6 +45,8 @@ weights.
   before the rest. If it's still a whole block short, a deep cut may also wait until the ore above
   it has been dug, so that a barren spot doesn't open the lower bed too soon.
 - Blocks that later years can't take are hurried only if the usual order would strand one.
+- A mine that closes may get another plan than it would if it stayed open. With `--discount`, an
+  order by stages is only kept if its first draft ends in time.
 - A pit is said to be one that "can't be finished" only if it has a block that no year could take.
 - Waste is dug as late as the plant's feed allows. So a year whose plant is short may still show
   spare digging, where that's too little to finish any cut.

@@ -21,6 +21,33 @@ import ./worth
 
 // Returns each block's year. `order` has the pit's blocks, each after all those above it.
 pub fn best_years(mine: Mine, order: [Int], capacities: Capacities) -> List<Int> {
+  best_fed(mine, order, capacities) catch stranded {
+    finished_before_closing(mine, order, capacities) else fail stranded
+  }
+}
+
+// A draft can take longer than the plan that comes of it. So if the mine closes too soon for the
+// draft, we plan as if it never closed, and keep that plan if it ends in time.
+fn finished_before_closing(mine: Mine, order: [Int], capacities: Capacities) -> List<Int>? {
+  last_year = try capacities.last_open_year()
+  if not has_room_for_pit(mine, order, capacities, last_year) { return none }
+  years = best_fed(mine, order, capacities.never_closing()) catch _ { return none }
+  if years.all(year => year <= last_year) { years } else { none }
+}
+
+// This goes by tonnes alone, so that a lease that's far too short is refused at once.
+fn has_room_for_pit(mine: Mine, order: [Int], capacities: Capacities, last_year: Int) -> Bool {
+  var rock = order.sum(block => mine.blocks[block].mass)
+  var ore = order.sum(block => mine.blocks[block].ore_mass())
+  for year in 1..=last_year {
+    rock = max(rock - capacities.digging_in(year), 0)
+    ore = max(ore - capacities.plant_in(year), 0)
+  }
+
+  rock == 0 and ore == 0
+}
+
+fn best_fed(mine: Mine, order: [Int], capacities: Capacities) -> List<Int> {
   usual = schedule.assign_years(mine, order, capacities)
   needed = ore_share_needed(mine, usual, capacities) else return usual
   var in_core = richer_part(mine, usual, needed)
