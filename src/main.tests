@@ -906,3 +906,46 @@ test "the plant may close as soon as the usual plan ends, also with a discount" 
       == CommandResult { stdout: expected }
   })
 }
+
+test "the report says how many missing blocks were taken for air" with scenarios {
+  blocks = "{header}1,1,1002,100,30\n2,1,1002,100,0\n3,1,1002,100,0\n"
+    + "1,1,1001,100,0\n2,1,1001,0,0\n1,1,1000,100,0\n"
+  options = "--dig 300 --plant 100 --discount 10 --yearly-cost 100 --out plan.csv"
+  expected = """
+    The best pit has 3 blocks, takes 1 year and earns 2,200.00.
+    After a yearly cost of 100.00 it earns 2,100.00.
+    At 10.00% a year it is worth 1,909.09 today. In the usual order it would be worth 1,909.09.
+    Rows read: 6, in layers 1000 to 1002. Missing blocks taken for air: 3.
+
+    Year   Dug t  Waste t  Ore t  P2O5 %    Profit  After cost  Worth today  Digging used  Plant fed
+    1        300      200    100   30.00  2,200.00    2,100.00     1,909.09        100.0%     100.0%
+    Total    300      200    100   30.00  2,200.00    2,100.00     1,909.09
+
+    Stage  From price  Blocks  Waste t  Ore t  P2O5 %    Profit  First year  Last year
+    1           30.00       3      200    100   30.00  2,200.00           1          1
+
+    No ore is left behind.
+
+    """
+  with_tool(() => {
+    write_file("plan.csv", "year,x,y,layer,kind,tonnes,grade,profit\n1,1,1,1,ore,100,30,2400.00\n")
+    expect run_command("- {plain} --slope 90 {options}", input: blocks)
+      == CommandResult { stdout: expected }
+  })
+}
+
+test "it says so even if nothing is dug" with scenarios {
+  blocks = "{header}1,1,-1,100,0\n1,1,0,100,0\n2,1,0,100,0\n"
+  expected = """
+    No pit would make a profit, so nothing is dug.
+    Rows read: 3, in layers -1 to 0. Missing blocks taken for air: 1.
+
+    No ore is left behind.
+
+    """
+  with_tool(() => {
+    write_file("plan.csv", "year,x,y,layer,kind,tonnes,grade,profit,stage\n")
+    expect run_command("- {plain} --slope 90 --dig 200 --plant 200 --out plan.csv", input: blocks)
+      == CommandResult { stdout: expected }
+  })
+}

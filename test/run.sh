@@ -20,6 +20,11 @@ if grep -vxFf report.txt shown.txt; then
   exit 1
 fi
 
+# A file that runs from the bottom up and is cut short still gives a plan, but says what it assumed.
+{ head -n 1 dipping-bed.csv; tail -n +2 dipping-bed.csv | sort -t, -k3,3nr; } | head -n 1500 > cut.csv
+"$PROGRAM" cut.csv $options > report.txt
+[ "$(sed -n 2p report.txt)" = "Rows read: 1,499, in layers 2 to 7. Missing blocks taken for air: 85." ]
+
 code=0
 "$PROGRAM" missing.csv $options 2> err || code=$?
 [ "$code" = 2 ]
