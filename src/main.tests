@@ -949,3 +949,26 @@ test "it says so even if nothing is dug" with scenarios {
       == CommandResult { stdout: expected }
   })
 }
+
+test "wherever a file is cut, it's refused or the report counts the gaps between its layers" (
+  seed: u64,
+  lost: u8,
+) with scenarios {
+  from_bottom = random_world(seed, 4, 3, 4).rows.sorted_by(row => -row.layer)
+  rows = copy from_bottom[..from_bottom.size - Int(lost) % from_bottom.size]
+  (top, bottom) = (rows[rows.size - 1].layer, rows[0].layer)
+  columns = Set.of(rows.map(row => (row.x, row.y)))
+  gaps = columns.keys().sum(column => {
+    bottom - top + 1 - rows.count(row => (row.x, row.y) == column)
+  })
+
+  note =
+    "Rows read: {rows.size}, in layers {top} to {bottom}. Missing blocks taken for air: {gaps}."
+  options = each("", "--discount 100 --yearly-cost 1000")
+  with_tool(() => {
+    result = run_command("- {roomy} --open-edges {options}", input: worlds.World { rows }.csv())
+    if result.stderr.contains("is missing") { return }
+    expect result.exit_code == 0 and result.stdout.count("Rows read") == min(gaps, 1)
+    expect result.stdout.cut_text("\n\n").0.ends_with("\n{note}") == (gaps > 0)
+  })
+}
