@@ -12,6 +12,7 @@ pub type Deposit {
   pub readonly grid: Grid,
   pub readonly origin: Cell,
   pub readonly rocks: List<Rock>,
+  pub readonly row_count: Size,
   pub readonly rows: ProofOnly<List<Row>>,
 } where rocks.size == grid.cell_count()
   // Each row is the rock at its own coordinates, and there's no other rock.
@@ -186,7 +187,8 @@ fn lay_out(take rows: List<Row>) -> Deposit {
 
   grid = Grid { width: xs.size(), length: ys.size(), layers: layers.size() }
   origin = Cell { x: xs.first, y: ys.first, layer: layers.first }
-  Deposit { grid, origin, rocks: place_rocks(rows, grid, origin), rows: proof_only(in_file_order) }
+  rocks = place_rocks(rows, grid, origin)
+  Deposit { grid, origin, rocks, row_count: rows.size, rows: proof_only(in_file_order) }
 }
 
 fn place_rocks(rows: [Row], grid: Grid, origin: Cell) -> List<Rock> {

@@ -321,13 +321,15 @@ test "wherever the grid begins, the plan is the same, and the table adds up its 
     }),
   }
 
+  top = world.rows.map(row => row.layer).min() else panic("a world has rows")
   edges = if world.has_open_edges { "--open-edges" } else { "" }
   command = "- {usual} {edges} --dig 12 --plant 0 --plant 6 --no-maps -o plan.csv"
   with_tool(() => {
     report = run_command("{command} --protect=1..2,4", input: world.csv()).stdout
+    renumbered = report.replace("layers {top} to 4.", "layers {top + down} to {4 + down}.")
     saved = saved_blocks()
     expect run_command("{command} --protect={1 + dx}..{2 + dx},{4 + dy}", input: shifted.csv())
-      == CommandResult { stdout: report }
+      == CommandResult { stdout: renumbered }
     expect saved_blocks() == saved.map(block => {
       SavedBlock { ..block, x: block.x + dx, y: block.y + dy, layer: block.layer + down }
     })

@@ -32,6 +32,8 @@ pub type Mine {
   pub readonly protected: List<Area>,
   pub readonly cone_floor: List<Offset>,
   pub readonly steps: List<Offset>,
+  pub readonly row_count: Size,
+  pub readonly missing_count: Int,  // The blocks that the model leaves out, which count as air.
   pub readonly rows: ProofOnly<List<Row>>,  // These are the block model's.
 } where blocks.size == grid.cell_count()
   claim @slope.is_floor(@cone_floor, @grid)
@@ -98,6 +100,8 @@ pub fn Mine.new(
     protected,
     cone_floor,
     steps: slope.steps(cone_floor),
+    row_count: deposit.row_count,
+    missing_count: deposit.grid.cell_count() - deposit.row_count,
     rows: deposit.rows,
   }
 }

@@ -19,7 +19,9 @@ pub fn yearly_table(mine: Mine, plan: Plan, capacities: Capacities) -> Text {
     pit.add(block)
   }
 
-  if by_year.is_empty() { return "No pit would make a profit, so nothing is dug.\n" }
+  if by_year.is_empty() {
+    return "No pit would make a profit, so nothing is dug.\n{missing_note(mine)}"
+  }
 
   var rows: List<List<Text>> = [
     ["Year", "Dug t", "Waste t", "Ore t", "P2O5 %", "Profit", "Digging used", "Plant fed"],
@@ -48,7 +50,15 @@ pub fn yearly_table(mine: Mine, plan: Plan, capacities: Capacities) -> Text {
     add_money_column(edit rows, "Worth today", worths)
   }
 
-  "{summary}\n{labeled_table(rows)}"
+  "{summary}{missing_note(mine)}\n{labeled_table(rows)}"
+}
+
+// Rows that were lost can't be told from air that was left out, so we say what was assumed.
+fn missing_note(mine: Mine) -> Text {
+  if mine.missing_count == 0 { return "" }
+  top = mine.origin.layer
+  "Rows read: {mine.row_count.with_commas()}, in layers {top} to {top + mine.grid.layers - 1}. "
+    + "Missing blocks taken for air: {mine.missing_count.with_commas()}.\n"
 }
 
 // Adds each year's amount and their total to the yearly table, after its other sums of money.
