@@ -92,10 +92,18 @@ pub fn refined(
   capacities: Capacities,
   take years: List<Int>,
 ) -> List<Int> {
+  _ = refine(mine, order, capacities, edit years)
+  years
+}
+
+// Returns how many rounds it took. Each goes over the whole pit, so there mustn't be many.
+fn refine(mine: Mine, order: [Int], capacities: Capacities, edit years: List<Int>) -> Int {
   // This ends because ore only ever moves to earlier years.
+  var rounds = 0
   loop {
+    rounds += 1
     postpone_waste(mine, order, capacities, edit years)
-    years = feed.with_ore_sooner(mine, order, capacities, years) else return years
+    years = feed.with_ore_sooner(mine, order, capacities, years) else return rounds
   }
 }
 

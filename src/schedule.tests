@@ -127,3 +127,29 @@ test "the finished plan gets no ore later than full-speed stripping, and no wast
     }
   }
 }
+
+// Deep cuts take more than a year here, so a short year has much waste that could wait.
+fn two_flat_beds() -> World {
+  var rows = List<worlds.Row>()
+  for layer in 1..=24 {
+    percent = if layer is 9..=10 | 20..=24 { 30 } else { 0 }
+    for y in 1..=24 {
+      for x in 1..=24 { rows.push(worlds.Row { x, y, layer, tonnes: 10, percent }) }
+    }
+  }
+
+  World { rows, angle: 55 }
+}
+
+type Offset = Int where 0 <= it < 100
+
+test "whatever the digging capacity, refining a plan takes only a few rounds" (offset: Offset) {
+  set_time_limit(120s)
+  mine = two_flat_beds().mine()
+  order = sequence.digging_order(mine, pit.find(mine))
+  for blocks in 300 + offset..900 by 100 {
+    capacities = Capacities { digging: [10 * blocks], plant: [1530] }
+    var years = earliest_years(mine, order, capacities)
+    expect refine(mine, order, capacities, edit years) <= 16
+  }
+}
