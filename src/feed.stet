@@ -6,6 +6,11 @@
 //
 // Uneven blocks can scatter the spare digging that way, in scraps that hold no cut. So if it gains
 // nothing, we go through the years again, and give each one the first claim on what's spare.
+//
+// Ore that's taken leaves room in a later year. Waste can be put off into that, which frees the
+// same digging again. Postponing would do so for the next round, but with little to spare that can
+// go on for hundreds of rounds. So a year can also trade: it puts off its waste as it takes the
+// ore.
 import ./capacities { Capacities }
 import ./cut
 import ./min_tree { MinTree }
@@ -14,14 +19,15 @@ import ./units { Kilograms }
 
 const heaviest_cut = units.max_tonnes * units.kilograms_per_tonne
 
-// Returns the plan with some ore dug sooner and no block later, or none if it finds no such ore.
+// Returns the plan with some ore dug sooner and none later, or none if it finds no such ore.
 pub fn with_ore_sooner(
   mine: Mine,
   order: [Int],
   capacities: Capacities,
   years: [Int],
+  trades: Bool,
 ) -> List<Int>? {
-  stripping_every_year(mine, order, capacities, years)
+  stripping_every_year(mine, order, capacities, years, trades)
     else stripping_one_year(mine, order, capacities, years)
 }
 
@@ -30,10 +36,12 @@ fn stripping_every_year(
   order: [Int],
   capacities: Capacities,
   years: [Int],
+  trades: Bool,
 ) -> List<Int>? {
   last_year = years.max() else 0
   waste = waste_by_year(mine, order, years)
   var draft = Draft(mine, order, capacities, years, last_year), candidates = Candidates(mine, order)
+  if trades { draft.waste_to_trade = waste }
   var has_gained = false
   for year in 1..last_year {
     if waste.get(year) is some(blocks) {
@@ -145,6 +153,7 @@ type Draft {
   heaviest_waste: Kilograms,
   heaviest_block: Kilograms,
   lightest_ore: Kilograms,
+  waste_to_trade: Map<Int, List<Int>> = Map(),  // By year, what `put_off_waste` has yet to try.
   finished_years: Int = 0,
   spare_when_finished: i128 = 0,  // The sum of `usable_digging`.
 }
@@ -283,15 +292,37 @@ fn Draft.take_ore(
   var has_gained = false
   candidates.reconsider(mine, order, year, min(@spare_digging(year), limit))
   while candidates.take_next(@room_for_ore(year)) is some(turn) {
-    if @years[order[turn]] <= year { continue }
+    planned = @years[order[turn]]
+    if planned <= year { continue }
     if @try_to_take(mine, order[turn], year, min(@spare_digging(year), limit)) is some(obstacle) {
       candidates.set_aside(turn, obstacle)
     } else {
       has_gained = true
+      @trade(mine, year, planned)
     }
   }
 
   has_gained
+}
+
+// Passes the room that ore has left in a later year back toward the year that took it.
+fn Draft.trade(edit self, mine: Mine, year: Int, vacated: Int) {
+  if @waste_to_trade.is_empty() { return }
+  for earlier in reverse year..vacated { @put_off_waste(mine, earlier) }
+}
+
+// Moves a year's waste to the next while that has room, beginning with the last in the order.
+fn Draft.put_off_waste(edit self, mine: Mine, year: Int) {
+  while @next_to_trade(mine, year) is some(block) {
+    var can_wait = @years[block] == year
+    mine.each_below(block, below => if @years[below] == year { can_wait = false })
+    if can_wait { @move(mine, block, year + 1) }
+  }
+}
+
+fn Draft.next_to_trade(edit self, mine: Mine, year: Int) -> Int? {
+  edit blocks = @waste_to_trade.get(year) else return none
+  if mine.blocks[try blocks.last()].mass > @rooms[year + 1].digging { none } else { blocks.pop() }
 }
 
 // Moves the ore to this year, and its cover to this one or earlier ones. If it can't, it changes

@@ -96,6 +96,10 @@ pub fn refined(
   years
 }
 
+// Nearly every plan settles within this many rounds. One that doesn't is gaining a few blocks in
+// each.
+const rounds_before_trading = 4
+
 // Returns how many rounds it took. Each goes over the whole pit, so there mustn't be many.
 fn refine(mine: Mine, order: [Int], capacities: Capacities, edit years: List<Int>) -> Int {
   // This ends because ore only ever moves to earlier years.
@@ -103,7 +107,8 @@ fn refine(mine: Mine, order: [Int], capacities: Capacities, edit years: List<Int
   loop {
     rounds += 1
     postpone_waste(mine, order, capacities, edit years)
-    years = feed.with_ore_sooner(mine, order, capacities, years) else return rounds
+    trades = rounds > rounds_before_trading
+    years = feed.with_ore_sooner(mine, order, capacities, years, trades) else return rounds
   }
 }
 

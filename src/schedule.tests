@@ -1,3 +1,4 @@
+import ./audit
 import ./pit
 import ./sequence
 import ./worlds { World, random_world, section }
@@ -152,4 +153,21 @@ test "whatever the digging capacity, refining a plan takes only a few rounds" (o
     var years = earliest_years(mine, order, capacities)
     expect refine(mine, order, capacities, edit years) <= 16
   }
+}
+
+test "trading digs no ore later, and keeps the slope and the capacities" (
+  seed: u64,
+  digging: Capacity,
+  plant: Capacity,
+) {
+  mine = random_world(seed, 7, 4, 5).mine()
+  capacities = Capacities { digging: [digging], plant: [plant] }
+
+  // By layers, much ore waits for waste that it doesn't need.
+  order = sequence.digging_order(mine, pit.find(mine)).sorted()
+  var before = earliest_by_rank(mine, order, capacities, block => block)
+  postpone_waste(mine, order, capacities, edit before)
+  after = feed.with_ore_sooner(mine, order, capacities, before, trades: true) else return
+  expect audit.is_within_slope(mine, after) and audit.is_within_capacities(mine, after, capacities)
+  expect order.all(block => mine.blocks[block].kind is not :ore or after[block] <= before[block])
 }
