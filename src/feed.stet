@@ -44,6 +44,8 @@ fn stripping_every_year(
   if trades { draft.waste_to_trade = waste }
   var has_gained = false
   for year in 1..last_year {
+    // Later waste would only be postponed again, and that adds up over many rounds.
+    if trades and year > draft.last_short_year { break }
     if waste.get(year) is some(blocks) {
       for block in blocks { draft.strip_early(mine, block, year - 1) }
     }
@@ -154,6 +156,7 @@ type Draft {
   heaviest_block: Kilograms,
   lightest_ore: Kilograms,
   waste_to_trade: Map<Int, List<Int>> = Map(),  // By year, what `put_off_waste` has yet to try.
+  last_short_year: Int,  // No later year but the plan's last has room in the plant for any ore.
   finished_years: Int = 0,
   spare_when_finished: i128 = 0,  // The sum of `usable_digging`.
 }
@@ -181,7 +184,8 @@ fn Draft.new(
 
   var by_room = MinTree(rooms.size)
   for year in 1..=last_year { by_room.set(year, -rooms[year].digging) }
-  Draft { years, rooms, by_room, heaviest_waste, heaviest_block, lightest_ore }
+  last_short_year = rooms[..last_year].find_last_where(room => room.plant >= lightest_ore) else 0
+  Draft { years, rooms, by_room, heaviest_waste, heaviest_block, lightest_ore, last_short_year }
 }
 
 fn Draft.room_for_ore(self, year: Int) -> Kilograms {
@@ -245,10 +249,18 @@ fn Draft.put_back(edit self, mine: Mine, bookings: [Booking]) {
 
 // Moves waste to the earliest year in which it's uncovered and fits, unless that's after `latest`.
 fn Draft.strip_early(edit self, mine: Mine, block: Int, latest: Int) {
-  var uncovered = 1
-  mine.each_above(block, above => uncovered = max(uncovered, @years[above]))
-  year = @by_room.first_at_most(-mine.blocks[block].mass, uncovered) else return
-  if year <= latest and year < @years[block] { @move(mine, block, year) }
+  mass = mine.blocks[block].mass
+  too_late = min(latest + 1, @years[block])
+  var year = @by_room.first_at_most(-mass, 1) else too_late
+  mine.each_above_while(block, above => {
+    if @years[above] > year {
+      year = @by_room.first_at_most(-mass, @years[above]) else too_late
+    }
+
+    year < too_late
+  })
+
+  if year < too_late { @move(mine, block, year) }
 }
 
 // Moves waste to the year `latest` or before, along with the waste that holds it back. Returns
@@ -298,6 +310,7 @@ fn Draft.take_ore(
       candidates.set_aside(turn, obstacle)
     } else {
       has_gained = true
+      @last_short_year = max(@last_short_year, planned)
       @trade(mine, year, planned)
     }
   }
@@ -315,7 +328,11 @@ fn Draft.trade(edit self, mine: Mine, year: Int, vacated: Int) {
 fn Draft.put_off_waste(edit self, mine: Mine, year: Int) {
   while @next_to_trade(mine, year) is some(block) {
     var can_wait = @years[block] == year
-    mine.each_below(block, below => if @years[below] == year { can_wait = false })
+    mine.each_below_while(block, below => {
+      if @years[below] == year { can_wait = false }
+      can_wait
+    })
+
     if can_wait { @move(mine, block, year + 1) }
   }
 }

@@ -189,18 +189,33 @@ pub fn Mine.is_untouchable(self, cell: Cell) -> Bool {
 // Visits the blocks that are one of the slope's steps above this one. Together with those above
 // them, and so on, they are all that the slope rule puts above it.
 pub fn Mine.each_above(self, block: Int, visit: fn(Int)) {
-  cell = @grid.cell(block)
-  for step in @steps {
-    if step.rise > cell.layer { break }
-    if @grid.has(cell.above(step)) { visit(@grid.index(cell.above(step))) }
-  }
+  @each_above_while(block, above => {
+    visit(above)
+    true
+  })
 }
 
 pub fn Mine.each_below(self, block: Int, visit: fn(Int)) {
+  @each_below_while(block, below => {
+    visit(below)
+    true
+  })
+}
+
+// These two go from the nearest layer outward, and stop when `visit` returns false.
+pub fn Mine.each_above_while(self, block: Int, visit: fn(Int) -> Bool) {
+  cell = @grid.cell(block)
+  for step in @steps {
+    if step.rise > cell.layer { break }
+    if @grid.has(cell.above(step)) and not visit(@grid.index(cell.above(step))) { break }
+  }
+}
+
+pub fn Mine.each_below_while(self, block: Int, visit: fn(Int) -> Bool) {
   cell = @grid.cell(block)
   for step in @steps {
     if cell.layer + step.rise >= @grid.layers { break }
-    if @grid.has(cell.below(step)) { visit(@grid.index(cell.below(step))) }
+    if @grid.has(cell.below(step)) and not visit(@grid.index(cell.below(step))) { break }
   }
 }
 

@@ -217,14 +217,15 @@ fn postpone_waste(mine: Mine, order: [Int], capacities: Capacities, edit years: 
   by_year.sort_by_int(block => years[block])
   for block in reverse by_year {
     if mine.blocks[block].kind is :ore { continue }
-    var deadline = last_year
-    mine.each_below(block, below => if years[below] != not_dug {
-      deadline = min(deadline, years[below])
-    })
-
     mass = mine.blocks[block].mass
     rooms.add(years[block], mass)
-    years[block] = rooms.latest_year_with(mass, deadline) else panic("its own year has room for it")
+    var year = rooms.latest_year_with(mass, last_year)
+    mine.each_below_while(block, below => {
+      if not_dug < years[below] < year { year = rooms.latest_year_with(mass, years[below]) }
+      year > years[block]
+    })
+
+    years[block] = year
     rooms.add(years[block], -mass)
   }
 }
@@ -244,6 +245,8 @@ fn Rooms.add(edit self, year: Int, mass: Kilograms) {
   @tree.set(@by_year.size - year, -@by_year[year - 1])
 }
 
-fn Rooms.latest_year_with(self, mass: Kilograms, deadline: Int) -> Int? {
-  @tree.first_at_most(-mass, from: @by_year.size - deadline).map(slot => @by_year.size - slot)
+fn Rooms.latest_year_with(self, mass: Kilograms, deadline: Int) -> Int {
+  slot = @tree.first_at_most(-mass, from: @by_year.size - deadline)
+    else panic("a block's own year has room for it")
+  @by_year.size - slot
 }
