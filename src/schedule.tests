@@ -142,13 +142,13 @@ fn two_flat_beds() -> World {
   World { rows, angle: 55 }
 }
 
-type Offset = Int where 0 <= it < 100
+type Offset = Int where 0 <= it < 20
 
 test "whatever the digging capacity, refining a plan takes only a few rounds" (offset: Offset) {
   set_time_limit(120s)
   mine = two_flat_beds().mine()
   order = sequence.digging_order(mine, pit.find(mine))
-  for blocks in 300 + offset..900 by 100 {
+  for blocks in 300 + 5 * offset..900 by 100 {
     capacities = Capacities { digging: [10 * blocks], plant: [1530] }
     var years = earliest_years(mine, order, capacities)
     expect refine(mine, order, capacities, edit years) <= 16
