@@ -24,9 +24,9 @@
 12. Closing the mine after its usual plan has finished never costs us the plan. That's the usual
     plan without the zeros that end `--dig` and `--plant`.
 
-Rules 1 to 7 and 12 hold with `--discount` too. Rules 1 and 2 also hold of the saved order, line by line.
-All of them are about the finished plan, and the block model's rows with their own coordinates and
-weights.
+Rules 1 to 7 and 12 hold with `--discount` too. Rules 1 and 2 also hold of the saved order, line by
+line. All of them are about the finished plan, and the block model's rows with their own coordinates
+and weights.
 
 ## Other rules that a user would notice
 - Beyond the grid is ground, as high as the nearest column, unless `--open-edges` is given.
