@@ -85,6 +85,108 @@ test "each option that can rule the pit out does" with scenarios {
   })
 }
 
+test "without --open-edges, the walls stay inside the grid" with scenarios {
+  cells = List.filled_by(18, at => (at % 3 + 1, at / 3 % 3 + 1, at / 9 + 1))
+  rows = cells.map(((x, y, layer)) => {
+    grade = if layer == 2 and x == y and x < 3 { 30 } else { 0 }
+    "{x},{y},{layer},100,{grade}\n"
+  })
+
+  blocks = header + rows.join("")
+  options = "{usual} --dig 600 --plant 100"
+  expected = """
+    The best pit has 6 blocks, takes 1 year and earns 1,900.00.
+
+    Year   Dug t  Waste t  Ore t  P2O5 %    Profit  Digging used  Plant fed
+    1        600      500    100   30.00  1,900.00        100.0%     100.0%
+    Total    600      500    100   30.00  1,900.00
+
+    Ore left behind           Blocks  Ore t  P2O5 %  Profit if it lay open
+    too near the grid's edge       1    100   30.00               2,400.00
+
+    Maps have x across and y up the page. A blank is air.
+    3*  ore dug in year 3
+    3   waste dug in year 3
+    .   waste left
+    #   waste left: under a protected area
+    $   ore left: too costly to uncover
+    -   ore left: too poor to pay for its digging
+    P   ore left: under a protected area
+    p   ore left: needs protected ground removed
+    e   ore left: too near the grid's edge
+
+    Layer 1: 500 t of waste and 0 t of ore dug, 0 t of ore left
+    3  . 1 .
+    2  1 1 1
+    1  . 1 .
+       1
+
+    Layer 2: 0 t of waste and 100 t of ore dug, 100 t of ore left
+    3  . . .
+    2  . 1*.
+    1  e . .
+       1
+
+    """
+  with_tool(() => {
+    expect run_command("- {options}", input: blocks) == CommandResult { stdout: expected }
+  })
+}
+
+test "rock below --min-grade is waste, and rock at that grade is ore" with scenarios {
+  blocks = graded(["6 6 30", "6 6 10"], tonnes: 100)
+  options = "{plain} --slope 90 --dig 300 --plant 100 --min-grade 10"
+  expected = """
+    The best pit has 6 blocks, takes 2 years and earns 2,400.00.
+
+    Year   Dug t  Waste t  Ore t  P2O5 %    Profit  Digging used  Plant fed
+    1        300      200    100   30.00  2,200.00        100.0%     100.0%
+    2        300      200    100   10.00    200.00        100.0%     100.0%
+    Total    600      400    200   20.00  2,400.00
+
+    No ore is left behind.
+
+    """
+  with_tool(() => {
+    expect run_command("- {options}", input: blocks) == CommandResult { stdout: expected }
+  })
+}
+
+test "ore that's too poor to dig is told from ore that's too costly to uncover" with scenarios {
+  blocks = graded(["5.5 0", "0 7", "30 0"], tonnes: 100)
+  options = "{plain} --slope 90 --dig 300 --plant 100"
+  expected = """
+    The best pit has 1 block, takes 1 year and earns 2,400.00.
+
+    Year   Dug t  Waste t  Ore t  P2O5 %    Profit  Digging used  Plant fed
+    1        100        0    100   30.00  2,400.00         33.3%     100.0%
+    Total    100        0    100   30.00  2,400.00
+
+    Ore left behind                  Blocks  Ore t  P2O5 %  Profit if it lay open
+    too costly to uncover                 1    100    7.00                 100.00
+    too poor to pay for its digging       1    100    5.50                 -50.00
+
+    """
+  with_tool(() => {
+    expect run_command("- {options}", input: blocks) == CommandResult { stdout: expected }
+  })
+}
+
+test "a heavy block, a gap, a stray area and a missing folder each stop the run" with scenarios {
+  (whole, with_gap) = ("{header}1,1,1,100,0\n1,1,2,100,30\n", "{header}1,1,1,100,0\n1,1,3,100,30\n")
+  (blocks, options, exit_code, words) = each(
+    (whole, "--plant 99", 1, "can't be finished"),
+    (with_gap, "--plant 100", 2, "layer 2 is missing"),
+    (whole, "--plant 100 --protect 250..300,1..1", 2, "covers none"),
+    (whole, "--plant 100 --out nowhere/plan.csv", 3, "nowhere"),
+  )
+  with_tool(() => {
+    result = run_command("- {plain} --slope 90 --dig 300 {options}", input: blocks)
+    expect Int(result.exit_code) == exit_code and result.stdout == ""
+    expect result.stderr.contains(words)
+  })
+}
+
 test "a pit that can't be scheduled exits with 1" with scenarios {
   message = "openpit: the pit can't be finished: the block at x 2, y 1, layer 2 weighs 10 t, "
     + "which is more than the plant capacity from year 1 on\n"
@@ -235,6 +337,17 @@ test "a saved order is replaced, but not one whose header has been changed" with
     write_file("plan.csv", text)
     expect Int(run_command("bed.csv {roomy} -o plan.csv").exit_code) == exit_code
     expect (read_file("plan.csv") == text) == (exit_code == 2)
+  })
+}
+
+test "a saved order that a spreadsheet has saved again counts as a block model" with scenarios {
+  resaved = "year,x,y,layer,kind,tonnes,grade,profit\r\n1,1,1,1,ore,100,30,2400.00\r\n"
+  command = "- {plain} --slope 90 --dig 300 --plant 100 --out plan.csv"
+  with_tool(() => {
+    write_file("plan.csv", resaved)
+    expect run_command(command, input: graded(["0 30"], tonnes: 100))
+      == refusal("--out would overwrite a block model")
+    expect read_file("plan.csv") == resaved
   })
 }
 
