@@ -15,6 +15,7 @@ import ./capacities { Capacities }
 import ./cut
 import ./min_tree { MinTree }
 import ./mine { Mine }
+import ./rooms { Rooms }
 import ./units { Kilograms }
 
 const heaviest_cut = units.max_tonnes * units.kilograms_per_tonne
@@ -40,7 +41,7 @@ fn stripping_every_year(
 ) -> List<Int>? {
   last_year = years.max() else 0
   waste = waste_by_year(mine, order, years)
-  var draft = Draft(mine, order, capacities, years, last_year), candidates = Candidates(mine, order)
+  var draft = Draft(mine, order, capacities, years), candidates = Candidates(mine, order)
   if trades { draft.waste_to_trade = waste }
   var has_gained = false
   for year in 1..last_year {
@@ -67,7 +68,7 @@ fn stripping_one_year(
   years: [Int],
 ) -> List<Int>? {
   last_year = years.max() else 0
-  var draft = Draft(mine, order, capacities, years, last_year)
+  var draft = Draft(mine, order, capacities, years)
   limits = draft.cut_limits()
   if limits.is_empty() { return none }
 
@@ -144,14 +145,10 @@ fn Candidates.reconsider(edit self, mine: Mine, order: [Int], year: Int, spare: 
   }
 }
 
-// The capacity that's unused in one year.
-data Room { digging: Kilograms, plant: Kilograms }
-
 // A plan that's being changed.
 type Draft {
   years: List<Int>,
-  rooms: List<Room>,  // This is indexed by year.
-  by_room: MinTree,   // It finds small numbers, so it has each year's spare digging as a negative.
+  rooms: Rooms,
   heaviest_waste: Kilograms,
   heaviest_block: Kilograms,
   lightest_ore: Kilograms,
@@ -161,49 +158,35 @@ type Draft {
   spare_when_finished: i128 = 0,  // The sum of `usable_digging`.
 }
 
-fn Draft.new(
-  mine: Mine,
-  order: [Int],
-  capacities: Capacities,
-  years: [Int],
-  last_year: Int,
-) -> Draft {
-  var rooms: List<Room> = [Room { digging: 0, plant: 0 }], heaviest_waste = 0
-  var heaviest_block = 0, lightest_ore = heaviest_cut
-  for year in 1..=last_year {
-    rooms.push(Room { digging: capacities.digging_in(year), plant: capacities.plant_in(year) })
-  }
-
+fn Draft.new(mine: Mine, order: [Int], capacities: Capacities, years: [Int]) -> Draft {
+  var heaviest_waste = 0, heaviest_block = 0, lightest_ore = heaviest_cut
   for block in order {
-    rooms[years[block]].digging -= mine.blocks[block].mass
-    rooms[years[block]].plant -= mine.blocks[block].ore_mass()
     heaviest_waste = max(heaviest_waste, mine.blocks[block].waste_mass())
     heaviest_block = max(heaviest_block, mine.blocks[block].mass)
     if mine.blocks[block].kind is :ore { lightest_ore = min(lightest_ore, mine.blocks[block].mass) }
   }
 
-  var by_room = MinTree(rooms.size)
-  for year in 1..=last_year { by_room.set(year, -rooms[year].digging) }
-  last_short_year = rooms[..last_year].find_last_where(room => room.plant >= lightest_ore) else 0
-  Draft { years, rooms, by_room, heaviest_waste, heaviest_block, lightest_ore, last_short_year }
+  rooms = Rooms(mine, order, capacities, years)
+  last_short_year = rooms.short_years(lightest_ore).last() else 0
+  Draft { years, rooms, heaviest_waste, heaviest_block, lightest_ore, last_short_year }
 }
 
 fn Draft.room_for_ore(self, year: Int) -> Kilograms {
-  min(@rooms[year].digging, @rooms[year].plant)
+  min(@rooms.digging_in(year), @rooms.plant_in(year))
 }
 
 // What's unused in this year and the earlier ones, up to the most that any cut can weigh.
 fn Draft.spare_digging(self, year: Int) -> Kilograms {
-  Int(min(@spare_when_finished + @rooms[year].digging, heaviest_cut))
+  Int(min(@spare_when_finished + @rooms.digging_in(year), heaviest_cut))
 }
 
 // For each year whose plant has room for a block, the spare digging up to then, with each year's
 // counted as less by the heaviest block. A year is left out if that wouldn't pay for any ore.
 fn Draft.cut_limits(self) -> Map<Int, Kilograms> {
   var by_year = Map<Int, Kilograms>(), spare = 0
-  for year in 1..@rooms.size - 1 {
-    spare = min(spare + max(@rooms[year].digging - @heaviest_block, 0), heaviest_cut)
-    if min(spare, @rooms[year].plant) >= @lightest_ore { by_year[year] = spare }
+  for year in 1..@rooms.last_year() {
+    spare = min(spare + max(@rooms.digging_in(year) - @heaviest_block, 0), heaviest_cut)
+    if min(spare, @rooms.plant_in(year)) >= @lightest_ore { by_year[year] = spare }
   }
 
   by_year
@@ -212,7 +195,7 @@ fn Draft.cut_limits(self) -> Map<Int, Kilograms> {
 // A year that's within a block of its capacity counts as full. Such scraps add up over many years,
 // and we'd keep trying cuts that can't be packed into them.
 fn Draft.usable_digging(self, year: Int) -> Kilograms {
-  room = @rooms[year].digging
+  room = @rooms.digging_in(year)
   if year <= @finished_years and room >= @heaviest_waste { room } else { 0 }
 }
 
@@ -221,19 +204,11 @@ fn Draft.finish(edit self, year: Int) {
   @spare_when_finished += @usable_digging(year)
 }
 
-fn Draft.add_room(edit self, year: Int, digging: Kilograms, plant: Kilograms) {
-  @spare_when_finished -= @usable_digging(year)
-  @rooms[year].digging += digging
-  @rooms[year].plant += plant
-  @spare_when_finished += @usable_digging(year)
-  @by_room.set(year, -@rooms[year].digging)
-}
-
-fn Draft.move(edit self, mine: Mine, index: Int, year: Int) {
-  block = mine.blocks[index]
-  @add_room(@years[index], block.mass, block.ore_mass())
-  @add_room(year, -block.mass, -block.ore_mass())
-  @years[index] = year
+fn Draft.move(edit self, mine: Mine, block: Int, year: Int) {
+  planned = replace(edit @years[block], year)
+  @spare_when_finished -= @usable_digging(planned) + @usable_digging(year)
+  @rooms.move(mine.blocks[block], planned, year)
+  @spare_when_finished += @usable_digging(planned) + @usable_digging(year)
 }
 
 // Where a block was, so that moving it can be undone.
@@ -251,10 +226,10 @@ fn Draft.put_back(edit self, mine: Mine, bookings: [Booking]) {
 fn Draft.strip_early(edit self, mine: Mine, block: Int, latest: Int) {
   mass = mine.blocks[block].mass
   too_late = min(latest + 1, @years[block])
-  var year = @by_room.first_at_most(-mass, 1) else too_late
+  var year = @rooms.first_year_with(mass, 1) else too_late
   mine.each_above_while(block, above => {
     if @years[above] > year {
-      year = @by_room.first_at_most(-mass, @years[above]) else too_late
+      year = @rooms.first_year_with(mass, @years[above]) else too_late
     }
 
     year < too_late
@@ -274,7 +249,7 @@ fn Draft.strip_with_cover(
 ) -> List<Booking> {
   if @years[block] <= latest { return [] }
   var first = 1
-  while @by_room.first_at_most(-mine.blocks[block].mass, first) is some(year) and year <= latest {
+  while @rooms.first_year_with(mine.blocks[block].mass, first) is some(year) and year <= latest {
     blocks = cut.left_after(mine, @years, block, year, limit)
     if blocks.first_where(above => mine.blocks[above].kind is :ore) is some(ore) {
       first = @years[ore]
@@ -339,7 +314,11 @@ fn Draft.put_off_waste(edit self, mine: Mine, year: Int) {
 
 fn Draft.next_to_trade(edit self, mine: Mine, year: Int) -> Int? {
   edit blocks = @waste_to_trade.get(year) else return none
-  if mine.blocks[try blocks.last()].mass > @rooms[year + 1].digging { none } else { blocks.pop() }
+  if mine.blocks[try blocks.last()].mass > @rooms.digging_in(year + 1) {
+    none
+  } else {
+    blocks.pop()
+  }
 }
 
 // Moves the ore to this year, and its cover to this one or earlier ones. If it can't, it changes

@@ -46,6 +46,24 @@ pub fn MinTree.first_at_most(self, limit: Int, from: Int = 0) -> Int? {
   node - @first_leaf
 }
 
+// The last slot, up to and including `to`, whose number is no more than `limit`.
+pub fn MinTree.last_at_most(self, limit: Int, to: Int) -> Int? {
+  require limit < vacant, 0 <= to < @first_leaf
+
+  var node = @first_leaf + to
+  while @nodes[node] > limit {
+    while node % 2 == 0 { node /= 2 }
+    if node == 1 { return none }
+    node -= 1
+  }
+
+  while node < @first_leaf {
+    node = if @nodes[2 * node + 1] <= limit { 2 * node + 1 } else { 2 * node }
+  }
+
+  node - @first_leaf
+}
+
 type Small = Int where 0 <= it < 11
 
 test "it finds what a scan of a list finds" (last: Small, changes: List<(Small, Small?)>) {
@@ -61,6 +79,8 @@ test "it finds what a scan of a list finds" (last: Small, changes: List<(Small, 
     for from in 0..=last {
       found = list[from..].find_where(item => item is some(n) and n <= 5)
       expect tree.first_at_most(5, from) == found.map(at => from + at)
+      expect tree.last_at_most(5, to: from)
+        == list[..from + 1].find_last_where(item => item is some(n) and n <= 5)
     }
   }
 }

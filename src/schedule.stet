@@ -5,6 +5,7 @@ import ./feed
 import ./grid { Cell }
 import ./min_tree { MinTree }
 import ./mine { Block, Mine }
+import ./rooms { Rooms }
 import ./units { Kilograms }
 
 // The year of a block that stays in the ground.
@@ -208,45 +209,26 @@ fn too_heavy(mine: Mine, block: Int, capacities: Capacities) -> BlockTooHeavy {
 // Moves each block of waste to the latest year that has room for it and delays nothing below it.
 // The plant gets the same ore, and stripping isn't paid for years before it's needed.
 fn postpone_waste(mine: Mine, order: [Int], capacities: Capacities, edit years: List<Int>) {
-  last_year = years.max() else not_dug
-  var rooms = Rooms(capacities, last_year)
-  for block in order { rooms.add(years[block], -mine.blocks[block].mass) }
+  var rooms = Rooms(mine, order, capacities, years)
 
   // The latest years go first, so that the room which they give up is there for earlier waste.
   var by_year = copy order
   by_year.sort_by_int(block => years[block])
   for block in reverse by_year {
     if mine.blocks[block].kind is :ore { continue }
-    mass = mine.blocks[block].mass
-    rooms.add(years[block], mass)
-    var year = rooms.latest_year_with(mass, last_year)
+    (mass, planned) = (mine.blocks[block].mass, years[block])
+    var year = rooms.last_year_with(mass, rooms.last_year()) else planned
     mine.each_below_while(block, below => {
-      if not_dug < years[below] < year { year = rooms.latest_year_with(mass, years[below]) }
-      year > years[block]
+      if not_dug < years[below] < year {
+        year = rooms.last_year_with(mass, years[below]) else planned
+      }
+
+      year > planned
     })
 
-    years[block] = year
-    rooms.add(years[block], -mass)
+    if year > planned {
+      rooms.move(mine.blocks[block], planned, year)
+      years[block] = year
+    }
   }
-}
-
-// The digging capacity that's unused in each year. The tree finds the first small number, so its
-// slots run from the last year to the first, and hold each room as a negative number.
-type Rooms { by_year: List<Kilograms>, tree: MinTree }
-
-fn Rooms.new(capacities: Capacities, last_year: Int) -> Rooms {
-  var rooms = Rooms { by_year: List.filled(last_year, 0), tree: MinTree(last_year) }
-  for year in 1..=last_year { rooms.add(year, capacities.digging_in(year)) }
-  rooms
-}
-
-fn Rooms.add(edit self, year: Int, mass: Kilograms) {
-  @by_year[year - 1] += mass
-  @tree.set(@by_year.size - year, -@by_year[year - 1])
-}
-
-fn Rooms.latest_year_with(self, mass: Kilograms, deadline: Int) -> Int {
-  slot = @tree.first_at_most(-mass, from: @by_year.size - deadline)
-    else panic("a block's own year has room for it")
-  @by_year.size - slot
 }

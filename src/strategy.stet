@@ -8,15 +8,14 @@
 //
 // With a discount rate, we also try to dig stage by stage, and keep the plan that's worth most.
 // Those plans may take different numbers of years, so they're compared after the yearly cost.
-import ./audit
 import ./capacities { Capacities }
 import ./economics { Percent, Price }
 import ./mine { Mine }
 import ./pseudoflow
+import ./rooms { Rooms }
 import ./schedule { not_dug }
 import ./sequence { Waiting }
 import ./stages { Stages }
-import ./units { Kilograms }
 import ./worth
 
 // Returns each block's year. `order` has the pit's blocks, each after all those above it.
@@ -49,7 +48,7 @@ fn has_room_for_pit(mine: Mine, order: [Int], capacities: Capacities, last_year:
 
 fn best_fed(mine: Mine, order: [Int], capacities: Capacities) -> List<Int> {
   usual = schedule.assign_years(mine, order, capacities)
-  needed = ore_share_needed(mine, usual, capacities) else return usual
+  needed = ore_share_needed(mine, order, usual, capacities) else return usual
   var in_core = richer_part(mine, usual, needed)
 
   // If no part can keep the plant full, the part that's better than average comes closest.
@@ -59,7 +58,7 @@ fn best_fed(mine: Mine, order: [Int], capacities: Capacities) -> List<Int> {
   heaviest = order.map(block => mine.blocks[block].ore_mass()).max() else panic("a year is short")
   for waiting in [Waiting.for_all_ore, :for_missing_beds] {
     // A plant that's within a block of full isn't put at risk to get its ore a little sooner.
-    if years_with_room(mine, best, capacities, heaviest).is_empty() { break }
+    if Rooms(mine, order, capacities, best).short_years(heaviest).is_empty() { break }
     other = sequence.digging_order(mine, usual.map(year => year != not_dug), waiting)
     if other != order {
       best = with_core_first(mine, best, other, in_core, capacities)
@@ -133,24 +132,13 @@ fn improved(
   }
 }
 
-// The years before the last in which the plant could take this much more.
-fn years_with_room(mine: Mine, years: [Int], capacities: Capacities, ore: Kilograms) -> List<Int> {
-  (_, ores) = audit.dug_by_year(mine, years)
-  var found = List<Int>()
-  for year in 1..(years.max() else not_dug) {
-    if (ores.get(year) else 0) + ore <= capacities.plant_in(year) { found.push(year) }
-  }
-
-  found
-}
-
 // The share of the digging that would have to be ore, in the years when the plant has room for
 // another block. It's none if only the last year is short.
-fn ore_share_needed(mine: Mine, years: [Int], capacities: Capacities) -> F64? {
+fn ore_share_needed(mine: Mine, order: [Int], years: [Int], capacities: Capacities) -> F64? {
   lightest =
     try mine.blocks.filter_map(block => if block.kind is :ore { block.mass } else { none }).min()
   var plant = 0.0, digging = 0.0
-  for year in years_with_room(mine, years, capacities, lightest) {
+  for year in Rooms(mine, order, capacities, years).short_years(lightest) {
     plant += F64(capacities.plant_in(year))
     digging += F64(capacities.digging_in(year))
   }
