@@ -108,8 +108,13 @@ fn refine(mine: Mine, order: [Int], capacities: Capacities, edit years: List<Int
   loop {
     rounds += 1
     postpone_waste(mine, order, capacities, edit years)
-    trades = rounds > rounds_before_trading
-    years = feed.with_ore_sooner(mine, order, capacities, years, trades) else return rounds
+    sooner = if rounds <= rounds_before_trading {
+      feed.by_stripping(mine, order, capacities, years)
+    } else {
+      feed.by_trading(mine, order, capacities, years)
+    }
+
+    years = sooner else feed.by_first_claim(mine, order, capacities, years) else return rounds
   }
 }
 

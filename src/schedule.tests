@@ -167,7 +167,9 @@ test "trading digs no ore later, and keeps the slope and the capacities" (
   order = sequence.digging_order(mine, pit.find(mine)).sorted()
   var before = earliest_by_rank(mine, order, capacities, block => block)
   postpone_waste(mine, order, capacities, edit before)
-  after = feed.with_ore_sooner(mine, order, capacities, before, trades: true) else return
+  after = feed.by_trading(mine, order, capacities, before)
+    else feed.by_first_claim(mine, order, capacities, before)
+    else return
   expect audit.is_within_slope(mine, after) and audit.is_within_capacities(mine, after, capacities)
   expect order.all(block => mine.blocks[block].kind is not :ore or after[block] <= before[block])
 }
