@@ -1,5 +1,9 @@
-// Divides the pit into years. Each year takes uncovered ore while the plant has room, and spends
+// Makes a schedule from an order, in two steps. An order lists the pit's blocks, each after all
+// those above it, and a schedule has each block's year.
+//
+// `draft` digs at full speed. Each year takes uncovered ore while the plant has room, and spends
 // the rest of its digging on the next waste in the order, so that later years find their ore open.
+// `refine` then postpones the waste that can wait, and uses the room to bring ore forward.
 import ./capacities { Capacities }
 import ./feed
 import ./grid { Cell }
@@ -81,57 +85,16 @@ fn Uncovered.next_turn(
   if waste is some(turn) and rank(turn) < rank(ore) { turn } else { ore }
 }
 
-// Returns each block's year. `order` has the pit's blocks, each after all those above it.
-pub fn assign_years(mine: Mine, order: [Int], capacities: Capacities) -> List<Int> {
-  refined(mine, order, capacities, earliest_years(mine, order, capacities))
-}
-
-// The plan with its waste postponed, and with no ore dug later.
-pub fn refined(
-  mine: Mine,
-  order: [Int],
-  capacities: Capacities,
-  take years: List<Int>,
-) -> List<Int> {
-  _ = refine(mine, order, capacities, edit years)
-  years
-}
-
-// Nearly every plan settles within this many rounds. One that doesn't is gaining a few blocks in
-// each.
-const rounds_before_trading = 4
-
-// Returns how many rounds it took. Each goes over the whole pit, so there mustn't be many.
-fn refine(mine: Mine, order: [Int], capacities: Capacities, edit years: List<Int>) -> Int {
-  // This ends because ore only ever moves to earlier years.
-  var rounds = 0
-  loop {
-    rounds += 1
-    postpone_waste(mine, order, capacities, edit years)
-    sooner = if rounds <= rounds_before_trading {
-      feed.by_stripping(mine, order, capacities, years)
-    } else {
-      feed.by_trading(mine, order, capacities, years)
-    }
-
-    years = sooner else feed.by_first_claim(mine, order, capacities, years) else return rounds
-  }
-}
-
-pub fn earliest_years(mine: Mine, order: [Int], capacities: Capacities) -> List<Int> {
-  earliest_by_rank(mine, order, capacities, _ => 0)
-}
-
-// Here waste goes before any ore of a higher rank. Ranks count from 0, and never fall along
-// `order`.
+// Ore goes before waste, unless the waste has a lower rank. Ranks count from 0, and never fall
+// along `order`.
 //
 // If the order leaves a block until no year can take it, we hurry all such blocks and their cover.
 // That's a last resort, since the plant may have to wait for them.
-pub fn earliest_by_rank(
+pub fn draft(
   mine: Mine,
   order: [Int],
   capacities: Capacities,
-  rank: fn(Int) -> Int,
+  rank: fn(Int) -> Int = same_rank,
 ) -> List<Int> {
   if order.first_where(block => not fits_some_year(mine.blocks[block], capacities)) is some(block) {
     fail too_heavy(mine, block, capacities)
@@ -147,6 +110,8 @@ pub fn earliest_by_rank(
     })
   }
 }
+
+pub fn same_rank(_block: Int) -> Int { 0 }
 
 fn fits(block: Block, capacities: Capacities, year: Int) -> Bool {
   block.mass <= capacities.digging_in(year) and block.ore_mass() <= capacities.plant_in(year)
@@ -208,6 +173,32 @@ fn too_heavy(mine: Mine, block: Int, capacities: Capacities) -> BlockTooHeavy {
     BlockTooHeavy { name, mass, limit: :digging, year: capacities.digging.size, fits_earlier }
   } else {
     BlockTooHeavy { name, mass, limit: :plant, year: capacities.plant.size, fits_earlier }
+  }
+}
+
+// Nearly every schedule settles within this many rounds. One that doesn't is gaining a few blocks
+// in each.
+const rounds_before_trading = 4
+
+// Each round goes over the whole pit, so the tests check that there aren't many.
+pub data Refined { years: List<Int>, rounds: Int }
+
+// Postpones a draft's waste and brings its ore forward, in rounds. No ore is dug later.
+pub fn refine(mine: Mine, order: [Int], capacities: Capacities, take years: List<Int>) -> Refined {
+  // This ends because ore only ever moves to earlier years.
+  var rounds = 0
+  loop {
+    rounds += 1
+    postpone_waste(mine, order, capacities, edit years)
+    sooner = if rounds <= rounds_before_trading {
+      feed.by_stripping(mine, order, capacities, years)
+    } else {
+      feed.by_trading(mine, order, capacities, years)
+    }
+
+    years = sooner
+      else feed.by_first_claim(mine, order, capacities, years)
+      else return Refined { years, rounds }
   }
 }
 

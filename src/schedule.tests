@@ -7,7 +7,7 @@ import ./worlds { World, random_world, section }
 fn yearly_tonnes(world: World, capacities: Capacities) -> List<(Int, Int)> {
   mine = world.mine()
   order = sequence.digging_order(mine, pit.find(mine))
-  years = assign_years(mine, order, capacities)
+  years = refine(mine, order, capacities, draft(mine, order, capacities)).years
   List.filled_by(years.max() else 0, earlier => {
     rows = world.rows.filter(row => years[row.index(mine)] == earlier + 1)
     ore = rows.filter(row => row.is_ore()).sum(row => row.tonnes)
@@ -76,17 +76,17 @@ test "postponing moves only waste, and only to later years" (
   mine = random_world(seed, 7, 6, 5).mine()
   capacities = Capacities { digging: [digging[0], digging[1]], plant: [plant] }
   order = sequence.digging_order(mine, pit.find(mine))
-  earliest = earliest_years(mine, order, capacities)
-  var years = copy earliest
+  drafted = draft(mine, order, capacities)
+  var years = copy drafted
   postpone_waste(mine, order, capacities, edit years)
   for index, block in mine.blocks {
-    expect years[index] == earliest[index]
-      or (block.kind is not :ore and years[index] > earliest[index])
+    expect years[index] == drafted[index]
+      or (block.kind is not :ore and years[index] > drafted[index])
   }
 }
 
-// Before postponing, a year that leaves the plant a block short has no room to dig another block.
-test "the plant is only short when the shovels are fully used, or in the last year" (
+// A year that leaves the plant a block short has no room to dig another block.
+test "in a draft, the plant is only short when the shovels are fully used, or in the last year" (
   seed: u64,
   digging: Capacity,
   plant: Capacity,
@@ -95,7 +95,7 @@ test "the plant is only short when the shovels are fully used, or in the last ye
   mine = random_world(seed, 7, 6, 5).mine()
   capacities = Capacities { digging: [digging], plant: [plant] }
   order = sequence.digging_order(mine, pit.find(mine))
-  years = earliest_years(mine, order, capacities)
+  years = draft(mine, order, capacities)
   for year in 1..(years.max() else 0) {
     dug = order.filter(block => years[block] == year).map(block => mine.blocks[block])
     expect dug.sum(block => block.ore_mass()) > plant * 1000 - heaviest_block
@@ -103,7 +103,7 @@ test "the plant is only short when the shovels are fully used, or in the last ye
   }
 }
 
-test "the finished plan gets no ore later than full-speed stripping, and no waste could wait" (
+test "a refined schedule gets no ore later than its draft, and no waste could wait" (
   seed: u64,
   digging: [Capacity; 2],
   plant: Capacity,
@@ -112,12 +112,12 @@ test "the finished plan gets no ore later than full-speed stripping, and no wast
   mine = world.mine()
   capacities = Capacities { digging: [digging[0], digging[1]], plant: [plant] }
   order = sequence.digging_order(mine, pit.find(mine))
-  earliest = earliest_years(mine, order, capacities)
-  years = assign_years(mine, order, capacities)
+  drafted = draft(mine, order, capacities)
+  years = refine(mine, order, capacities, drafted).years
   dug = world.rock().map(row => (row, years[row.index(mine)])).filter(((_, year)) => year > 0)
   for (row, year) in dug {
     if row.is_ore() {
-      expect year <= earliest[row.index(mine)]
+      expect year <= drafted[row.index(mine)]
       continue
     }
 
@@ -144,14 +144,13 @@ fn two_flat_beds() -> World {
 
 type Offset = Int where 0 <= it < 20
 
-test "whatever the digging capacity, refining a plan takes only a few rounds" (offset: Offset) {
+test "whatever the digging capacity, refining takes only a few rounds" (offset: Offset) {
   set_time_limit(120s)
   mine = two_flat_beds().mine()
   order = sequence.digging_order(mine, pit.find(mine))
   for blocks in 300 + 5 * offset..900 by 100 {
     capacities = Capacities { digging: [10 * blocks], plant: [1530] }
-    var years = earliest_years(mine, order, capacities)
-    expect refine(mine, order, capacities, edit years) <= 16
+    expect refine(mine, order, capacities, draft(mine, order, capacities)).rounds <= 16
   }
 }
 
@@ -165,7 +164,7 @@ test "trading digs no ore later, and keeps the slope and the capacities" (
 
   // By layers, much ore waits for waste that it doesn't need.
   order = sequence.digging_order(mine, pit.find(mine)).sorted()
-  var before = earliest_by_rank(mine, order, capacities, block => block)
+  var before = draft(mine, order, capacities, block => block)
   postpone_waste(mine, order, capacities, edit before)
   after = feed.by_trading(mine, order, capacities, before)
     else feed.by_first_claim(mine, order, capacities, before)

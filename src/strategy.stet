@@ -47,7 +47,7 @@ fn has_room_for_pit(mine: Mine, order: [Int], capacities: Capacities, last_year:
 }
 
 fn best_fed(mine: Mine, order: [Int], capacities: Capacities) -> List<Int> {
-  usual = schedule.assign_years(mine, order, capacities)
+  usual = schedule.refine(mine, order, capacities, schedule.draft(mine, order, capacities)).years
   needed = ore_share_needed(mine, order, usual, capacities) else return usual
   var in_core = richer_part(mine, usual, needed)
 
@@ -78,9 +78,9 @@ fn with_core_first(
   capacities: Capacities,
 ) -> List<Int> {
   core_first = order.sorted_by(block => not in_core[block])
-  draft = schedule.earliest_years(mine, core_first, capacities) catch _ { return best }
+  draft = schedule.draft(mine, core_first, capacities) catch _ { return best }
   if ore_delay(mine, draft) >= ore_delay(mine, best) { return best }
-  schedule.refined(mine, core_first, capacities, draft)
+  schedule.refine(mine, core_first, capacities, draft).years
 }
 
 // Returns the usual plan, which was made from `order`, unless digging the stages in turn is worth
@@ -120,11 +120,9 @@ fn improved(
   rate: Percent,
   yearly_cost: Price,
 ) -> List<Int> {
-  draft = schedule.earliest_by_rank(mine, order, capacities, block => ranks[block]) catch _ {
-    return best
-  }
+  draft = schedule.draft(mine, order, capacities, block => ranks[block]) catch _ { return best }
 
-  years = schedule.refined(mine, order, capacities, draft)
+  years = schedule.refine(mine, order, capacities, draft).years
   if worth.of_plan(mine, years, rate, yearly_cost) > worth.of_plan(mine, best, rate, yearly_cost) {
     years
   } else {

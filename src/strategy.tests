@@ -14,7 +14,7 @@ test "the same blocks are dug, and ore comes no later on average than in the usu
   mine = world.mine()
   capacities = Capacities { digging: [first_year[0], digging], plant: [first_year[1], plant] }
   order = sequence.digging_order(mine, pit.find(mine))
-  usual = schedule.assign_years(mine, order, capacities)
+  usual = schedule.refine(mine, order, capacities, schedule.draft(mine, order, capacities)).years
   best = best_years(mine, order, capacities)
   expect best.map(year => year > 0) == usual.map(year => year > 0)
 
