@@ -1,8 +1,10 @@
 // Makes the whole plan, and lets it out only if it passes the audit.
 import ./audit
+import ./by_worth
 import ./capacities { Capacities }
 import ./economics { Percent, Price }
 import ./feed_audit
+import ./lease
 import ./mine { Mine }
 import ./pit
 import ./row_rules
@@ -21,6 +23,14 @@ pub data Plan {
 
 // What goes with a plan that was made for a discount rate.
 pub data Discounting { rate: Percent, usual_worth: Cents, stages: Stages }
+
+// The schedule that's used without `--discount`, which the report calls the usual order. The first
+// order is the one that `sequence.digging_order` gives when no cut waits.
+pub fn usual_years(mine: Mine, first_order: [Int], capacities: Capacities) -> List<Int> {
+  strategy.best_fed(mine, first_order, capacities) catch stranded {
+    lease.finish_in_time(mine, first_order, capacities) else fail stranded
+  }
+}
 
 pub fn make(
   mine: Mine,
@@ -56,10 +66,10 @@ pub fn make(
 
   // There's no plan only if there's no usual one, and a discount never makes the plan worth less.
   // Both worths are after the yearly cost.
-  claim if fails { strategy.best_years failed }
+  claim if fails { usual_years failed }
   claim if succeeds { result.yearly_cost == yearly_cost }
   claim if succeeds {
-    any strategy.best_years returned usual {
+    any usual_years returned usual {
       match discount {
         none => result.discounting is none and result.years == usual
         some(rate) => result.discounting is some(discounting)
@@ -86,13 +96,14 @@ pub fn make(
   }
 
   in_pit = pit.find(mine)
-  order = sequence.digging_order(mine, in_pit)
-  var years = strategy.best_years(mine, order, capacities), discounting: Discounting? = none
+  first_order = sequence.digging_order(mine, in_pit)
+  var years = usual_years(mine, first_order, capacities), discounting: Discounting? = none
   if discount is some(rate) {
     found = stages.find(mine)
     if found.pit_after(found.prices.size) != in_pit { panic("the stages aren't exactly the pit") }
     usual_worth = worth.of_plan(mine, years, rate, yearly_cost else 0)
-    years = strategy.most_valuable(mine, order, years, found, capacities, rate, yearly_cost else 0)
+    years =
+      by_worth.most_valuable(mine, first_order, years, found, capacities, rate, yearly_cost else 0)
     discounting = Discounting { rate, usual_worth, stages: found }
   }
 
