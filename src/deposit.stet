@@ -1,5 +1,6 @@
 // Reads the planner's block model, which is a CSV file with a row for each block.
 import csv
+import system
 import ./grid { Cell, Grid }
 import ./units { Grade, Weight }
 
@@ -164,15 +165,22 @@ pub fn parse(text: Str) -> Deposit {
   lay_out(read_rows(text))
 }
 
-pub fn read_rows(text: Str) -> List<Row> {
-  csv.decode<Row>(text, ',', csv.RecordOptions { trim_cells: true })
-}
+const cell_options = csv.RecordOptions { trim_cells: true }
 
-const padding = ascii_set(" \t")
+pub fn read_rows(text: Str) -> List<Row> { csv.decode<Row>(text, ',', cell_options) }
 
-// Whether a header with these cells has all of a block model's columns, as `read_rows` finds them.
-pub fn has_columns(header: [Text]) -> Bool {
-  csv.column_names<Row>().all(name => header.any(cell => cell.trim_chars(padding) == name))
+// Whether `read_rows` would find all its columns in this header, even if some are there twice.
+pub fn has_columns(header: Str) -> Bool {
+  // A file that isn't a block model may be one huge line, which would be slow to decode.
+  if not csv.column_names<Row>().all(name => header.contains(name)) { return false }
+
+  lenient = csv.Options {
+    header_rules: csv.HeaderRules { duplicate_names: :first },
+    max_row_bytes: system.no_limit,
+  }
+
+  _ = csv.decode_with<Row>(header, lenient, records: cell_options) catch _ { return false }
+  true
 }
 
 fn lay_out(take rows: List<Row>) -> Deposit {

@@ -13,6 +13,11 @@ test "columns are found by name, and extra digits are rounded" {
   expect deposit.rocks == [Rock { mass: 1235, grade: 234_568 }]
 }
 
+test "a header has the columns however they're padded, and even if one is repeated" {
+  expect has_columns(each("x,y,layer,tonnes,grade\n", "grade,\tx ,\" y\",layer,tonnes,x,,\r\n"))
+  expect not has_columns(each("", "x,y,layers,tonnes,grade\n", "x y layer tonnes grade\n"))
+}
+
 test "a gap in the ground is refused" {
   expect parse_rows("1,1,1,5,0\n1,1,3,5,0") fails DepositError.missing(Cell {
     x: 1,

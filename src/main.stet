@@ -5,12 +5,12 @@ import io
 import system
 import ./area { Area }
 import ./capacities { Capacities, Yearly }
-import ./deposit
+import ./deposit { Deposit }
 import ./dig_list
 import ./economics { Economics, Percent, Price }
 import ./fate
 import ./maps
-import ./mine { Mine }
+import ./mine { Edges, Mine }
 import ./plan { Plan }
 import ./report
 import ./rules
@@ -59,7 +59,7 @@ type Failure = no_schedule(Text) | bad_input(Text) | write_failed(Text)
 // All that's ever saved is the digging order of an audited plan, for the mine that was read and the
 // capacities, discount rate and yearly cost that were asked for.
 claim before save_plan(_, text) {
-  any read_mine(options) returned mine {
+  any build_mine(_, options) returned mine {
     any plan.make(planned, capacities, discount, yearly_cost) returned chosen {
       identical(planned, mine)
         and capacities.digging == options.dig
@@ -72,37 +72,37 @@ claim before save_plan(_, text) {
   }
 }
 
-claim before read_mine(options) {
-  any cli.read<Options>(_, _, _, _, _) returned given { identical(options, given) }
+claim before build_mine(input, options) {
+  (any read_input(_) returned arrived { identical(input, arrived) })
+    and any cli.read<Options>(_, _, _, _, _) returned given { identical(options, given) }
 }
 
 claim never uses files except [files.read, save_plan]
 
-fn read_deposit(file: cli.FileOrDash, out: cli.File?) -> deposit.Deposit {
+// The block model as it arrived, and the ground that it describes.
+type Input { bytes: List<u8>, ground: Deposit }
+
+fn read_input(file: cli.FileOrDash) -> Input {
   claim if succeeds {
     any io.Reader.read_all returned bytes {
-      bytes.utf8() is some(text) and identical(result.rows, deposit.read_rows(text))
+      bytes.utf8() is some(text) and identical(result.ground.rows, deposit.read_rows(text))
     }
   }
 
   bytes = io.reader_or_stdin(file.path()).read_all() catch e { fail Failure.bad_input("{e}") }
   text = bytes.utf8() else fail Failure.bad_input("{file.text()}: it isn't UTF-8 text")
   ground = deposit.parse(text) catch e { fail Failure.bad_input("{file.text()}: {e}") }
-  if out is some(plan_file) { check_output(plan_file.path(), file.path(), bytes) }
-  ground
+  Input { bytes, ground }
 }
 
-fn read_mine(options: Options) -> Mine {
-  claim if succeeds {
-    any read_deposit returned ground { identical(result.rows, ground.rows) }
-  }
-
+// This takes the input so that its memory is free before the planning begins.
+fn build_mine(take input: Input, options: Options) -> Mine {
+  claim if succeeds { identical(result.rows, old input.ground.rows) }
   claim if succeeds { result.protected == options.protect }
   claim if succeeds {
     identical(result.slope, Slope(options.slope, options.block_size))
   }
 
-  ground = read_deposit(options.blocks, options.out)
   prices = Economics {
     price: options.price,
     mining_cost: options.mining_cost,
@@ -112,55 +112,55 @@ fn read_mine(options: Options) -> Mine {
   }
 
   wall = Slope(options.slope, options.block_size)
-  Mine(
-    ground,
-    prices,
-    wall,
-    options.protect,
-    if options.open_edges { :open } else { :solid },
-  ) catch e {
+  edges: Edges = if options.open_edges { :open } else { :solid }
+  Mine(input.ground, prices, wall, options.protect, edges) catch e { fail Failure.bad_input("{e}") }
+}
+
+// `--out` never replaces a block model. That's any file whose header has a block model's columns,
+// unless the header is exactly that of a saved order. But a saved order has those columns too, and
+// can be planned from, so this run's own input is spared whatever its header. A file that can't be
+// read may be either.
+fn guard_block_models(out: Path, input: Path?, input_bytes: [u8]) {
+  {
+    if is_input(out, input, input_bytes) {
+      fail Failure.bad_input("--out would overwrite the block model")
+    }
+
+    header = read_header(out) else return
+    if deposit.has_columns(header) and not dig_list.is_header(header) {
+      fail Failure.bad_input("--out would overwrite a block model")
+    }
+  } catch io.Error(e) {
     fail Failure.bad_input("{e}")
   }
 }
 
-fn check_output(out: Path, input: Path?, model: [u8]) {
-  is_input = is_same_model(out, input, model) catch e { fail Failure.bad_input("{e}") }
-  if is_input {
-    fail Failure.bad_input("--out would overwrite the block model")
-  }
-
-  is_model = has_model_header(out) catch e { fail Failure.bad_input("{e}") }
-  if is_model {
-    fail Failure.bad_input("--out would overwrite a block model")
-  }
-}
-
-fn is_same_model(file: Path, input: Path?, model: [u8]) -> Bool {
+fn is_input(file: Path, input: Path?, input_bytes: [u8]) -> Bool {
   if input is some(path) and io.is_same_file(path, file) { return true }
 
-  // A pipe doesn't tell which file the model came from, so we also go by what this one holds.
+  // A pipe doesn't tell which file the input came from, so we also go by what this one holds.
   stat = io.stat(file) else return false
-  stat.kind is :file and stat.size == model.size and io.read(file) == model
+  stat.kind is :file and stat.size == input_bytes.size and io.read(file) == input_bytes
 }
 
-// A saved order has a block model's columns too, so it's told apart by its exact header. We read no
-// further than the header, and the file needn't be UTF-8.
-fn has_model_header(file: Path) -> Bool {
-  if io.stat(file)?.kind != :file { return false }
+// An ordinary file's text up to the end of its first row, if that's CSV. We read no further, and
+// the file needn't be UTF-8.
+fn read_header(file: Path) -> Text? {
+  if io.stat(file)?.kind != :file { return none }
 
-  var lines = io.reader(file), rows = csv.line_reader(','), text_so_far = ""
+  var lines = io.reader(file), rows = csv.line_reader(','), header = ""
   rows.max_row_bytes = system.no_limit
   while lines.read_until('\n') is some(bytes) {
     line = "{bytes.utf8_lossy()}\n"
-    text_so_far.add(line)
+    header.add(line)
     match rows.add_line(line) {
       :need_input => {}
-      :row => return deposit.has_columns(rows.row) and not dig_list.is_header(text_so_far)
+      :row => return header
       :invalid(_) => break
     }
   }
 
-  false
+  none
 }
 
 fn report_text(mine: Mine, chosen: Plan, capacities: Capacities, with_maps: Bool) -> Text {
@@ -177,7 +177,12 @@ fn save_plan(path: Path, text: Str) {
 }
 
 fn run(options: Options) {
-  mine = read_mine(options)
+  input = read_input(options.blocks)
+  if options.out is some(out) {
+    guard_block_models(out.path(), options.blocks.path(), input.bytes)
+  }
+
+  mine = build_mine(input, options)
   capacities = Capacities { digging: options.dig, plant: options.plant }
   chosen = plan.make(mine, capacities, options.discount, options.yearly_cost) catch e {
     fail Failure.no_schedule("{e}")
