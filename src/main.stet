@@ -8,10 +8,8 @@ import ./capacities { Capacities, Yearly }
 import ./deposit { Deposit }
 import ./dig_list
 import ./economics { Economics, Percent, Price }
-import ./fate
-import ./maps
 import ./mine { Edges, Mine }
-import ./plan { Plan }
+import ./plan
 import ./report
 import ./rules
 import ./slope { BlockSize, Degrees, Slope }
@@ -163,15 +161,6 @@ fn read_header(file: Path) -> Text? {
   none
 }
 
-fn report_text(mine: Mine, chosen: Plan, capacities: Capacities, with_maps: Bool) -> Text {
-  fates = fate.fates(mine, chosen.years)
-  var sections: List<Text> = [report.yearly_table(mine, chosen, capacities)]
-  if report.stage_table(mine, chosen) is some(table_of_stages) { sections.push(table_of_stages) }
-  sections.push(report.ore_left_table(mine, fates))
-  if with_maps { sections.append(maps.draw(mine, fates)) }
-  sections.join("\n")
-}
-
 fn save_plan(path: Path, text: Str) {
   io.save_or_print(path, add => add(text)) catch e { fail Failure.write_failed("{e}") }
 }
@@ -191,7 +180,7 @@ fn run(options: Options) {
   // The file goes first, so that it's saved even if the report's reader stops early.
   if options.out is some(out) { save_plan(out.path(), dig_list.csv_text(mine, chosen)) }
 
-  io.with_stdout(add => add(report_text(mine, chosen, capacities, not options.no_maps))) catch e {
+  io.with_stdout(add => add(report.text(mine, chosen, capacities, not options.no_maps))) catch e {
     fail Failure.write_failed("the output is incomplete: {e}")
   }
 }

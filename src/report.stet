@@ -1,16 +1,41 @@
-// The tables of the report.
+// The report: its opening sentences and its tables, and then the maps.
 import unicode
 import ./capacities { Capacities }
 import ./fate { Fate, Reason }
+import ./maps
 import ./mine { Mine }
-import ./plan { Discounting, Plan }
+import ./plan { Plan }
 import ./schedule { not_dug }
-import ./stages { no_stage }
+import ./stages { Stages, no_stage }
 import ./totals { Totals }
 import ./units { Cents, Kilograms, money_text, tonnes_text }
 import ./worth
 
-pub fn yearly_table(mine: Mine, plan: Plan, capacities: Capacities) -> Text {
+pub fn text(mine: Mine, plan: Plan, capacities: Capacities, with_maps: Bool) -> Text {
+  accounts = Accounts(mine, plan)
+  fates = fate.fates(mine, plan.years)
+  var sections: List<Text> = [summary(plan, accounts) + missing_note(mine)]
+  if not accounts.by_year.is_empty() {
+    sections.push(yearly_table(plan, accounts, capacities))
+    if plan.discounting is some(discounting) {
+      sections.push(stage_table(mine, plan.years, discounting.stages))
+    }
+  }
+
+  sections.push(ore_left_table(mine, fates))
+  if with_maps { sections.append(maps.draw(mine, fates)) }
+  sections.join("\n")
+}
+
+// The figures that the summary and the yearly table share. The lists begin with year 1.
+data Accounts {
+  pit: Totals,
+  by_year: List<Totals>,
+  after_cost: List<Cents>,
+  worths: List<Cents>,  // It's empty if there's no discount rate.
+}
+
+fn Accounts.new(mine: Mine, plan: Plan) -> Accounts {
   years = plan.years
   var by_year = List.filled(years.max() else not_dug, Totals()), pit = Totals()
   for index, block in mine.blocks {
@@ -19,38 +44,31 @@ pub fn yearly_table(mine: Mine, plan: Plan, capacities: Capacities) -> Text {
     pit.add(block)
   }
 
-  if by_year.is_empty() {
-    return "No pit would make a profit, so nothing is dug.\n{missing_note(mine)}"
-  }
-
-  var rows: List<List<Text>> = [
-    ["Year", "Dug t", "Waste t", "Ore t", "P2O5 %", "Profit", "Digging used", "Plant fed"],
-  ]
-  for earlier, totals in by_year {
-    year = earlier + 1
-    digging_used = share_text(totals.mass(), capacities.digging_in(year))
-    plant_fed = share_text(totals.ore, capacities.plant_in(year))
-    rows.push(tonnage_cells("{year}", totals) + [digging_used, plant_fed])
-  }
-
-  rows.push(tonnage_cells("Total", pit))
-  size = pit.blocks.with_noun("block", "blocks")
-  var summary = "The best pit has {size}, takes {by_year.size.with_noun("year", "years")} "
-    + "and earns {money_text(pit.value)}.\n"
   after_cost = worth.after_cost(mine, years, plan.yearly_cost else 0)
+  worths = plan.discounting.map(discounting => worth.of_years(after_cost, discounting.rate)) else []
+  Accounts { pit, by_year, after_cost, worths }
+}
+
+fn summary(plan: Plan, accounts: Accounts) -> Text {
+  if accounts.by_year.is_empty() { return "No pit would make a profit, so nothing is dug.\n" }
+
+  size = accounts.pit.blocks.with_noun("block", "blocks")
+  length = accounts.by_year.size.with_noun("year", "years")
+  var lines =
+    "The best pit has {size}, takes {length} and earns {money_text(accounts.pit.value)}.\n"
   if plan.yearly_cost is some(cost) {
-    summary.add("After a yearly cost of {money_text(cost.units)} ")
-    summary.add("it earns {money_text(after_cost.sum())}.\n")
-    add_money_column(edit rows, "After cost", after_cost)
+    lines.add("After a yearly cost of {money_text(cost.units)} ")
+    lines.add("it earns {money_text(accounts.after_cost.sum())}.\n")
   }
 
   if plan.discounting is some(discounting) {
-    worths = worth.of_years(after_cost, discounting.rate)
-    summary.add(worth_summary(worths.sum(), discounting))
-    add_money_column(edit rows, "Worth today", worths)
+    total = accounts.worths.sum()
+    lines.add("At {discounting.rate}% a year it is worth {money_text(total)} today. ")
+    lines.add("In the usual order it would be worth {money_text(discounting.usual_worth)}.\n")
+    if total < 0 { lines.add("At this rate the plan doesn't pay.\n") }
   }
 
-  "{summary}{missing_note(mine)}\n{labeled_table(rows)}"
+  lines
 }
 
 // Rows that were lost can't be told from air that was left out, so we say what was assumed.
@@ -61,35 +79,61 @@ fn missing_note(mine: Mine) -> Text {
     + "Missing blocks taken for air: {mine.missing_count.with_commas()}.\n"
 }
 
-// Adds each year's amount and their total to the yearly table, after its other sums of money.
-fn add_money_column(edit rows: List<List<Text>>, heading: Str, amounts: List<Cents>) {
-  var cells = (amounts + [amounts.sum()]).map(amount => money_text(amount))
-  cells.insert(0, heading)
-  column = rows[0].find("Digging used") else panic("it's in the header")
-  for at, edit row in rows { row.insert(column, cells[at]) }
+// A column that an option adds to the yearly table, with an amount for each year.
+data MoneyColumn { heading: Text, amounts: List<Cents> }
+
+fn yearly_table(plan: Plan, accounts: Accounts, capacities: Capacities) -> Text {
+  var added = List<MoneyColumn>()
+  if plan.yearly_cost is not none {
+    added.push(MoneyColumn { heading: "After cost", amounts: accounts.after_cost })
+  }
+
+  if plan.discounting is not none {
+    added.push(MoneyColumn { heading: "Worth today", amounts: accounts.worths })
+  }
+
+  headings: List<Text> = ["Year", "Dug t", "Waste t", "Ore t", "P2O5 %", "Profit"]
+  var rows: List<List<Text>> = [
+    headings + added.map(column => column.heading) + ["Digging used", "Plant fed"],
+  ]
+  for earlier, totals in accounts.by_year {
+    year = earlier + 1
+    amounts = added.map(column => money_text(column.amounts[earlier]))
+    digging_used = share_text(totals.mass(), capacities.digging_in(year))
+    plant_fed = share_text(totals.ore, capacities.plant_in(year))
+    rows.push(tonnage_cells("{year}", totals) + amounts + [digging_used, plant_fed])
+  }
+
+  sums = added.map(column => money_text(column.amounts.sum()))
+  rows.push(tonnage_cells("Total", accounts.pit) + sums)
+  labeled_table(rows)
 }
 
-fn worth_summary(total: Cents, discounting: Discounting) -> Text {
-  "At {discounting.rate}% a year it is worth {money_text(total)} today. "
-    + "In the usual order it would be worth {money_text(discounting.usual_worth)}.\n"
-    + if total < 0 { "At this rate the plan doesn't pay.\n" } else { "" }
+fn tonnage_cells(label: Str, totals: Totals) -> List<Text> {
+  [
+    label,
+    tonnes_text(totals.mass()),
+    tonnes_text(totals.waste),
+    tonnes_text(totals.ore),
+    totals.grade_text(),
+    money_text(totals.value),
+  ]
+}
+
+fn share_text(used: Kilograms, capacity: Kilograms) -> Text {
+  if capacity == 0 { "-" } else { "{(100.0 * F64(used) / F64(capacity)).to_fixed(1)}%" }
 }
 
 data StageRow { totals: Totals = Totals(), first_year: Int = Int.max_value(), last_year: Int = 0 }
 
-// It's none if there's no discount rate, or nothing is dug.
-pub fn stage_table(mine: Mine, plan: Plan) -> Text? {
-  some(discounting) = plan.discounting else return none
-  prices = discounting.stages.prices
-  if prices.is_empty() { return none }
-
-  var by_stage = List.filled(prices.size, StageRow {})
-  for index, number in discounting.stages.numbers {
+fn stage_table(mine: Mine, years: [Int], stages: Stages) -> Text {
+  var by_stage = List.filled(stages.prices.size, StageRow {})
+  for index, number in stages.numbers {
     if number == no_stage or mine.blocks[index].mass == 0 { continue }
     edit stage = by_stage[number - 1]
     stage.totals.add(mine.blocks[index])
-    stage.first_year = min(stage.first_year, plan.years[index])
-    stage.last_year = max(stage.last_year, plan.years[index])
+    stage.first_year = min(stage.first_year, years[index])
+    stage.last_year = max(stage.last_year, years[index])
   }
 
   var rows: List<List<Text>> = [
@@ -101,7 +145,7 @@ pub fn stage_table(mine: Mine, plan: Plan) -> Text? {
   for earlier, stage in by_stage {
     rows.push([
       "{earlier + 1}",
-      money_text(prices[earlier].units),
+      money_text(stages.prices[earlier].units),
       stage.totals.blocks.with_commas(),
       tonnes_text(stage.totals.waste),
       tonnes_text(stage.totals.ore),
@@ -115,7 +159,7 @@ pub fn stage_table(mine: Mine, plan: Plan) -> Text? {
   labeled_table(rows)
 }
 
-pub fn ore_left_table(mine: Mine, fates: [Fate]) -> Text {
+fn ore_left_table(mine: Mine, fates: [Fate]) -> Text {
   var by_reason = List.filled(Reason.all.size, Totals())
   for index, block in mine.blocks {
     if fates[index] is :ore_left(reason) { by_reason[Int(reason)].add(block) }
@@ -139,21 +183,6 @@ pub fn ore_left_table(mine: Mine, fates: [Fate]) -> Text {
   }
 
   labeled_table(rows)
-}
-
-fn tonnage_cells(label: Str, totals: Totals) -> List<Text> {
-  [
-    label,
-    tonnes_text(totals.mass()),
-    tonnes_text(totals.waste),
-    tonnes_text(totals.ore),
-    totals.grade_text(),
-    money_text(totals.value),
-  ]
-}
-
-fn share_text(used: Kilograms, capacity: Kilograms) -> Text {
-  if capacity == 0 { "-" } else { "{(100.0 * F64(used) / F64(capacity)).to_fixed(1)}%" }
 }
 
 // The first column is words, and the rest are numbers.
