@@ -1,4 +1,5 @@
 // Checks a finished schedule against the rules, without trusting the code that made it.
+import ./calendar { not_dug }
 import ./capacities { Capacities }
 import ./grid { Cell, Offset }
 import ./mine { Mine }
@@ -22,7 +23,7 @@ pub fn is_within_slope(mine: Mine, years: [Int]) -> Bool {
     // Blocks go from the top down, so each check can rely on those of the blocks above it.
     invariant every lower in 0..block { is_uncovered_in_time(mine, years, lower) }
 
-    if year >= 1 and not is_cone_dug(mine, years, block) { return false }
+    if year != not_dug and not is_cone_dug(mine, years, block) { return false }
   }
 
   true
@@ -100,7 +101,7 @@ pub fn is_clear_of_off_limits(mine: Mine, years: [Int]) -> Bool {
   claim if result { spares_off_limits(mine, years) }
 
   for block, year in years {
-    if year != 0 and mine.is_untouchable(mine.grid.cell(block)) { return false }
+    if year != not_dug and mine.is_untouchable(mine.grid.cell(block)) { return false }
   }
 
   true
@@ -134,7 +135,7 @@ pub fn dug_by_year(mine: Mine, years: [Int]) -> (Map<Int, Int>, Map<Int, Int>) {
       }
     }
 
-    if year < 1 { continue }
+    if year == not_dug { continue }
     masses.get_or_insert(year, 0) += mine.blocks[block].mass
     ores.get_or_insert(year, 0) += mine.blocks[block].ore_mass()
   }

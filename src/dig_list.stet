@@ -1,8 +1,8 @@
 // The schedule as CSV, which is the order that the mine follows.
+import ./calendar { is_dug }
 import ./mine { Mine }
 import ./plan { Plan }
 import ./rules { is_digging_order, keeps_slope }
-import ./schedule { not_dug }
 import ./units { Hundredths }
 
 type GradeInPercent = Decimal(4)
@@ -50,7 +50,7 @@ fn in_digging_order(mine: Mine, years: [Int]) -> List<Int> {
 
   List
     .filled_by(years.size, block => block)
-    .filter(block => years[block] > not_dug and mine.blocks[block].mass > 0)
+    .filter(block => is_dug(years[block]) and mine.blocks[block].mass > 0)
     .sorted_by(block => years[block])
 }
 

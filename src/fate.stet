@@ -1,6 +1,6 @@
 // What becomes of each block, and why ore stays in the ground.
+import ./calendar { is_dug }
 import ./mine { Mine }
-import ./schedule { not_dug }
 
 pub table Reason  | mark: Str | label: Str {
   too_costly      | "$"       | "too costly to uncover"
@@ -18,7 +18,7 @@ pub fn fates(mine: Mine, years: [Int]) -> List<Fate> {
   List.filled_by(mine.blocks.size, index => {
     block = mine.blocks[index]
     if block.mass == 0 { return :air }
-    if years[index] != not_dug { return :dug(years[index]) }
+    if is_dug(years[index]) { return :dug(years[index]) }
 
     is_protected = mine.is_protected(mine.grid.cell(index))
     if block.kind is not :ore {

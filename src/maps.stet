@@ -1,5 +1,6 @@
 // Draws each layer from above, with x growing to the right and y growing up the page.
 import unicode
+import ./calendar { not_dug }
 import ./fate { Fate, Reason }
 import ./grid { Cell }
 import ./mine { Block, Mine }
@@ -15,7 +16,8 @@ const ruler_step = 5
 
 // Returns the key, and a map of each layer that has digging or ore. It's empty if none has.
 pub fn draw(mine: Mine, fates: [Fate]) -> List<Text> {
-  last_year = fates.filter_map(fate => if fate is :dug(year) { year } else { none }).max() else 0
+  last_year =
+    fates.filter_map(fate => if fate is :dug(year) { year } else { none }).max() else not_dug
   cell_width = "{last_year}{ore_suffix}".size
 
   var maps = List<Text>()

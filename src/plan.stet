@@ -1,6 +1,7 @@
 // Makes the whole plan, and lets it out only if it passes the audit.
 import ./audit
 import ./by_worth
+import ./calendar { is_dug }
 import ./capacities { Capacities }
 import ./economics { Percent, Price }
 import ./feed_audit
@@ -16,7 +17,7 @@ import ./units { Cents }
 import ./worth
 
 pub data Plan {
-  years: List<Int>,  // Each block's year, or `schedule.not_dug`.
+  years: List<Int>,  // Each block's year, or `calendar.not_dug`.
   yearly_cost: Price?,
   discounting: Discounting?,
 } where if discounting is some(extra) { extra.stages.numbers.size == years.size }
@@ -107,7 +108,7 @@ pub fn make(
     discounting = Discounting { rate, usual_worth, stages: found }
   }
 
-  if years.map(year => year >= 1) != in_pit { panic("the schedule doesn't dig exactly the pit") }
+  if years.map(year => is_dug(year)) != in_pit { panic("the schedule doesn't dig exactly the pit") }
   if not audit.is_within_slope(mine, years) { panic("the schedule breaks the slope rule") }
   if not audit.is_clear_of_off_limits(mine, years) { panic("the schedule digs forbidden ground") }
   if not audit.is_within_capacities(mine, years, capacities) {

@@ -1,11 +1,11 @@
 // The report: its opening sentences and its tables, and then the maps.
 import unicode
+import ./calendar { is_dug }
 import ./capacities { Capacities }
 import ./fate { Fate, Reason }
 import ./maps
 import ./mine { Mine }
 import ./plan { Plan }
-import ./schedule { not_dug }
 import ./stages { Stages, no_stage }
 import ./totals { Totals }
 import ./units { Cents, Kilograms, money_text, tonnes_text }
@@ -37,9 +37,9 @@ data Accounts {
 
 fn Accounts.new(mine: Mine, plan: Plan) -> Accounts {
   years = plan.years
-  var by_year = List.filled(years.max() else not_dug, Totals()), pit = Totals()
+  var by_year = List.filled(calendar.last_year(years), Totals()), pit = Totals()
   for index, block in mine.blocks {
-    if years[index] == not_dug { continue }
+    if not is_dug(years[index]) { continue }
     by_year[years[index] - 1].add(block)
     pit.add(block)
   }

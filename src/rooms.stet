@@ -1,5 +1,6 @@
 // The capacity that a schedule leaves unused in each year, kept up to date as its blocks move.
 // The audit works that out for itself, in spare.stet.
+import ./calendar
 import ./capacities { Capacities }
 import ./min_tree { MinTree }
 import ./mine { Block, Mine }
@@ -15,7 +16,7 @@ pub type Rooms {
 
 // `order` has the blocks that are dug.
 pub fn Rooms.new(mine: Mine, order: [Int], capacities: Capacities, years: [Int]) -> Rooms {
-  last_year = years.max() else 0
+  last_year = calendar.last_year(years)
   var by_year: List<Room> = [Room { digging: 0, plant: 0 }]
   for year in 1..=last_year {
     by_year.push(Room { digging: capacities.digging_in(year), plant: capacities.plant_in(year) })

@@ -1,10 +1,11 @@
+import ./calendar { not_dug }
 import ./worlds { section }
 
 test "a block takes its room with it, and the searches follow" {
   world = section([".9.9"])
   mine = world.mine()
   order = world.rows.map(row => row.index(mine))
-  var years = List.filled(mine.blocks.size, 0)
+  var years = List.filled(mine.blocks.size, not_dug)
   for at, year in [1, 1, 2, 3] { years[order[at]] = year }
 
   var rooms = Rooms(mine, order, Capacities { digging: [20], plant: [10] }, years)

@@ -1,4 +1,5 @@
-// The spec's rules, in the terms that claims use. None of this is run.
+// The spec's rules, in the terms that claims use. None of this is run. It spells out its own
+// numbers, such as 0 for a block that isn't dug, so that a slip in the code can't change a rule.
 import ./capacities { Capacities }
 import ./mine { Block, Mine }
 import ./units { Tonnes }

@@ -4,6 +4,7 @@
 // `draft` digs at full speed. Each year takes uncovered ore while the plant has room, and spends
 // the rest of its digging on the next waste in the order, so that later years find their ore open.
 // `refine` then postpones the waste that can wait, and uses the room to bring ore forward.
+import ./calendar { is_dug, not_dug }
 import ./capacities { Capacities }
 import ./feed
 import ./grid { Cell }
@@ -11,9 +12,6 @@ import ./min_tree { MinTree }
 import ./mine { Block, Mine }
 import ./rooms { Rooms }
 import ./units { Kilograms }
-
-// The year of a block that stays in the ground.
-pub const not_dug = 0
 
 // A block is dug whole, so one that outweighs a year's capacity stops the mine. If an earlier
 // year could have taken it, there may be a plan that we didn't find.
@@ -157,7 +155,8 @@ fn fill_years(mine: Mine, order: [Int], capacities: Capacities, rank: fn(Int) ->
     }
 
     if blocks_left == left_at_start and year >= capacities.steady_year() {
-      stuck = order.first_where(block => years[block] == not_dug) else panic("some blocks are left")
+      stuck =
+        order.first_where(block => not is_dug(years[block])) else panic("some blocks are left")
       fail too_heavy(mine, stuck, capacities)
     }
   }
@@ -215,7 +214,7 @@ fn postpone_waste(mine: Mine, order: [Int], capacities: Capacities, edit years: 
     (mass, planned) = (mine.blocks[block].mass, years[block])
     var year = rooms.last_year_with(mass, rooms.last_year()) else planned
     mine.each_below_while(block, below => {
-      if not_dug < years[below] < year {
+      if is_dug(years[below]) and years[below] < year {
         year = rooms.last_year_with(mass, years[below]) else planned
       }
 

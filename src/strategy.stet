@@ -5,11 +5,12 @@
 // part that can feed the plant with the most digging to spare, which then strips the rest.
 // If the plant is still short, we try that with two more orders, in which a deep cut waits for the
 // ore above it.
+import ./calendar { is_dug }
 import ./capacities { Capacities }
 import ./mine { Mine }
 import ./pseudoflow
 import ./rooms { Rooms }
-import ./schedule { not_dug }
+import ./schedule
 import ./sequence { Waiting }
 
 // Returns each block's year. It fails only if the first order strands a block.
@@ -30,7 +31,7 @@ pub fn best_fed(mine: Mine, first_order: [Int], capacities: Capacities) -> List<
   for waiting in [Waiting.for_all_ore, :for_missing_beds] {
     // A plant that's within a block of full isn't put at risk to get its ore a little sooner.
     if Rooms(mine, first_order, capacities, best).short_years(heaviest).is_empty() { break }
-    other = sequence.digging_order(mine, first_years.map(year => year != not_dug), waiting)
+    other = sequence.digging_order(mine, first_years.map(year => is_dug(year)), waiting)
     if other != first_order {
       best = with_core_first(mine, best, other, in_core, capacities)
     }
@@ -77,7 +78,7 @@ fn ore_share(mine: Mine, blocks: [Int]) -> F64 {
 // share of its weight.
 fn richer_part(mine: Mine, years: [Int], share: F64) -> List<Bool> {
   solution = pseudoflow.solve_for(mine, index => {
-    if years[index] == not_dug { return 0 }
+    if not is_dug(years[index]) { return 0 }
     block = mine.blocks[index]
     due = (F64(block.mass) * share).round().to_int() else panic("a share is from 0 to 1")
     block.ore_mass() - due

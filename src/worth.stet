@@ -1,9 +1,9 @@
 // What a plan earns after its yearly cost, and what that's worth today at a yearly discount rate.
 import big { Integer }
+import ./calendar { is_dug }
 import ./economics { Percent, Price }
 import ./mine { Mine }
 import ./rules { dug_blocks, value_dug }
-import ./schedule { not_dug }
 import ./units { Cents }
 
 // 100%, in a rate's own units.
@@ -28,7 +28,7 @@ pub fn after_cost(mine: Mine, years: [Int], yearly_cost: Price) -> List<Cents> {
   // In all, no year's cost is missed or charged twice, and no block's profit is either.
   claim result.sum() == rules.profit(mine, dug_blocks(years)) - result.size * yearly_cost.units
 
-  var amounts = List.filled(years.max() else not_dug, -yearly_cost.units)
+  var amounts = List.filled(calendar.last_year(years), -yearly_cost.units)
   for index, block in mine.blocks {
     invariant every earlier, amount in amounts {
       amount == value_dug(mine.blocks, years, earlier + 1, index) - yearly_cost.units
@@ -37,7 +37,7 @@ pub fn after_cost(mine: Mine, years: [Int], yearly_cost: Price) -> List<Cents> {
     invariant amounts.sum() + amounts.size * yearly_cost.units
       == range_list(0, index).sum(at => if years[at] >= 1 { mine.blocks[at].value } else { 0 })
 
-    if years[index] != not_dug { amounts[years[index] - 1] += block.value }
+    if is_dug(years[index]) { amounts[years[index] - 1] += block.value }
   }
 
   amounts

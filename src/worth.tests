@@ -1,3 +1,4 @@
+import ./calendar { not_dug }
 import ./worlds { section }
 
 test "the first year is discounted too" {
