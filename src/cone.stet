@@ -1,4 +1,13 @@
 // The slope's cone as rows of columns, which is quick to walk where most of it is off the grid.
+//
+// A cone is kept in three forms, each for its own job:
+// - `Mine.steps`, by `each_above` and `each_below`, is the few offsets from which the whole cone
+//   follows. Use it for a rule that passes from block to block, such as which is dug first. It
+//   visits only part of a cone, so it can't weigh one.
+// - `Mine.cone_floor` is the lowest cell in each column, nearest layer first. Use it to search a
+//   cut that may end early. It's proved to cover the cone, which the audit of the slope relies on.
+// - `Cone` has the same cells, but visits only those on the grid. Use it to go over whole cones
+//   many times, upward or downward, as sequence.stet does.
 import ./grid { Cell, Grid }
 import ./mine { Mine }
 

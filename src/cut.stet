@@ -1,4 +1,5 @@
-// What it would take to dig a block in an earlier year than a plan does.
+// A block's cut is the block and all that still covers it, which is what it would take to dig it in
+// an earlier year than a schedule does.
 import ./mine { Mine }
 import ./units { Kilograms }
 

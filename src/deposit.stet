@@ -50,11 +50,12 @@ DepositError is Shown {
 
 pub type Coordinate = Int where -1_000_000 <= it <= 1_000_000
 
-// These are floats because modeling software exports more digits than mean anything.
-type Tonnes = F64 where 0.0 <= it <= 1.0e12, "must be from 0 to 1,000,000,000,000"
-type Percent = F64 where 0.0 <= it <= 100.0, "must be from 0 to 100"
+// The numbers as the file gives them, with the grade in percent. They're floats because modeling
+// software exports more digits than mean anything, and `Row.rock` rounds them to exact units.
+type RowTonnes = F64 where 0.0 <= it <= 1.0e12, "must be from 0 to 1,000,000,000,000"
+type RowGrade = F64 where 0.0 <= it <= 100.0, "must be from 0 to 100"
 
-pub data Row { x: Coordinate, y: Coordinate, layer: Coordinate, tonnes: Tonnes, grade: Percent }
+pub data Row { x: Coordinate, y: Coordinate, layer: Coordinate, tonnes: RowTonnes, grade: RowGrade }
 
 Row is csv.Csv
 

@@ -53,16 +53,15 @@ fn layer_heading(mine: Mine, fates: [Fate], layer: Int) -> Text? {
     + "{tonnes_text(dug.ore)} t of ore dug, {tonnes_text(left.ore)} t of ore left\n"
 }
 
-// The mine's border isn't part of the block model, so it's left out.
 fn layer_map(mine: Mine, fates: [Fate], layer: Int, cell_width: Int) -> Text {
-  first = mine.name_of(Cell { x: 1, y: 1, layer })
-  last = mine.name_of(Cell { x: mine.grid.width - 2, y: mine.grid.length - 2, layer })
-  label_width = max("{first.y}".size, "{last.y}".size)
+  (first, last) = mine.corners(layer)
+  (first_name, last_name) = (mine.name_of(first), mine.name_of(last))
+  label_width = max("{first_name.y}".size, "{last_name.y}".size)
 
   var map = ""
-  for y in reverse 1..mine.grid.length - 1 {
+  for y in reverse first.y..=last.y {
     var line = "{y + mine.origin.y}".pad_start(label_width) + "  "
-    for x in 1..mine.grid.width - 1 {
+    for x in first.x..=last.x {
       index = mine.grid.index(Cell { x, y, layer })
       line.add(cell_text(fates[index], mine.blocks[index]).pad_start(cell_width))
     }
@@ -70,7 +69,7 @@ fn layer_map(mine: Mine, fates: [Fate], layer: Int, cell_width: Int) -> Text {
     map.add("{line.trim_end()}\n")
   }
 
-  map.add("{" ".repeat(label_width + 2)}{ruler(first.x, last.x, cell_width)}\n")
+  map.add("{" ".repeat(label_width + 2)}{ruler(first_name.x, last_name.x, cell_width)}\n")
   map
 }
 

@@ -21,8 +21,11 @@ pub fn Block.waste_mass(self) -> Kilograms { @mass - @ore_mass() }
 // What is taken to lie beyond the block model's sides.
 pub type Edges = solid | open
 
-// The grid is the block model's, with a border of one column all around. A cone that leaves the
-// model has to cross the border, so the slope rule alone keeps the pit's walls inside.
+// The mine's grid is the block model's, with a border of this many columns all around. A cone that
+// leaves the model has to cross the border, so the slope rule alone keeps the pit's walls inside.
+const border = 1
+
+// The top of cone.stet says when to use `cone_floor` and when `steps`.
 pub type Mine {
   pub readonly grid: Grid,
   pub readonly origin: Cell,
@@ -77,8 +80,13 @@ pub fn Mine.new(
     fail AreaOffGrid { area }
   }
 
-  grid = Grid { ..deposit.grid, width: deposit.grid.width + 2, length: deposit.grid.length + 2 }
-  origin = Cell { ..deposit.origin, x: deposit.origin.x - 1, y: deposit.origin.y - 1 }
+  grid = Grid {
+    ..deposit.grid,
+    width: deposit.grid.width + 2 * border,
+    length: deposit.grid.length + 2 * border,
+  }
+
+  origin = Cell { ..deposit.origin, x: deposit.origin.x - border, y: deposit.origin.y - border }
   var blocks = List<Block>(), turnover = 0
   for index in 0..grid.cell_count() {
     invariant blocks.size == index
@@ -117,7 +125,7 @@ fn overlaps(area: Area, deposit: Deposit) -> Bool {
 fn block_at(cell: Cell, deposit: Deposit, economics: Economics, edges: Edges) -> Block {
   claim if succeeds { stands_for(result, cell, deposit) }
 
-  own = Cell { ..cell, x: cell.x - 1, y: cell.y - 1 }
+  own = Cell { ..cell, x: cell.x - border, y: cell.y - border }
   nearest = Cell {
     ..cell,
     x: own.x.clamp(0, deposit.grid.width - 1),
@@ -135,20 +143,22 @@ fn block_at(cell: Cell, deposit: Deposit, economics: Economics, edges: Edges) ->
   Block { kind, mass: rock.mass, grade: rock.grade, value: appraisal.value }
 }
 
-// Whether the block is the deposit's rock one column in from this cell, or else is in the border.
+// Whether the block is the deposit's rock for this cell of the mine, or else is in the border.
 spec fn stands_for(block: Block, cell: Cell, deposit: Deposit) -> Bool {
-  is_border = not (1 <= cell.x <= deposit.grid.width
-    and 1 <= cell.y <= deposit.grid.length
+  is_border = not (border <= cell.x < border + deposit.grid.width
+    and border <= cell.y < border + deposit.grid.length
     and 0 <= cell.layer < deposit.grid.layers)
   if is_border { return block.mass == 0 and block.value == 0 }
-  rock = deposit.rocks[deposit.grid.index(Cell { ..cell, x: cell.x - 1, y: cell.y - 1 })]
+  own = Cell { ..cell, x: cell.x - border, y: cell.y - border }
+  rock = deposit.rocks[deposit.grid.index(own)]
   block.mass == rock.mass and block.kind is not :outside and (block.mass > 0 or block.value == 0)
 }
 
 proof fn border_moves_no_row(deposit: Deposit, grid: Grid, origin: Cell, blocks: [Block]) {
-  require grid.width == deposit.grid.width + 2, grid.length == deposit.grid.length + 2
+  require grid.width == deposit.grid.width + 2 * border,
+    grid.length == deposit.grid.length + 2 * border
   require grid.layers == deposit.grid.layers, origin.layer == deposit.origin.layer
-  require origin.x == deposit.origin.x - 1, origin.y == deposit.origin.y - 1
+  require origin.x == deposit.origin.x - border, origin.y == deposit.origin.y - border
   require blocks.size == grid.cell_count()
   require every index, block in blocks { stands_for(block, grid.cell(index), deposit) }
   claim is_laid_out(deposit.rows, grid, origin, blocks)
@@ -169,6 +179,12 @@ pub fn Mine.values_at(self, price: Price) -> List<Cents> {
 
     appraisal.value
   })
+}
+
+// A layer's first and last cells that are in the block model, and not in the border.
+pub fn Mine.corners(self, layer: Int) -> (Cell, Cell) {
+  first = Cell { x: border, y: border, layer }
+  (first, Cell { x: @grid.width - 1 - border, y: @grid.length - 1 - border, layer })
 }
 
 // The cell in the block model's own coordinates.
