@@ -1,5 +1,5 @@
 import random
-import ./pit
+import ./helpers { first_order }
 import ./plan
 import ./stages
 import ./worlds { Row, World, section }
@@ -50,7 +50,7 @@ fn compare_with_stage_by_stage(seed: u64) {
   plant = 80 + rng.below(80)
   digging = plant + rng.below(3 * plant)
   capacities = Capacities { digging: [digging], plant: [plant] }
-  order = sequence.digging_order(mine, pit.find(mine))
+  order = first_order(mine)
   usual = plan.usual_years(mine, order, capacities)
   found = stages.find(mine)
   best = worth.of_plan(mine, most_valuable(mine, order, usual, found, capacities, 10, 0), 10, 0)
@@ -69,7 +69,7 @@ test "open ore waits while a richer stage is stripped, but only if that's worth 
   (world.rows[0].percent, world.rows[3].percent) = (8, 40)
   mine = world.mine()
   capacities = Capacities { digging: [20], plant: [10] }
-  order = sequence.digging_order(mine, pit.find(mine))
+  order = first_order(mine)
   usual = plan.usual_years(mine, order, capacities)
   years = most_valuable(mine, order, usual, stages.find(mine), capacities, Percent(rate), 0)
   expect years[world.rows[0].index(mine)] == year_of_open_ore
@@ -82,7 +82,7 @@ test "a longer plan is only chosen if it pays for its extra year" {
   world.rows[4].percent = 40
   mine = world.mine()
   capacities = Capacities { digging: [20], plant: [10] }
-  order = sequence.digging_order(mine, pit.find(mine))
+  order = first_order(mine)
   usual = plan.usual_years(mine, order, capacities)
   years = most_valuable(mine, order, usual, stages.find(mine), capacities, 10, Price(yearly_cost))
   expect years.max() == last_year

@@ -3,8 +3,9 @@ import random
 import ./capacities { Yearly }
 import ./economics { Percent }
 import ./feed_audit
+import ./helpers { plant_feed }
 import ./plan
-import ./worlds { Row, World, random_world, section }
+import ./worlds { Layers, Row, World, flat_beds, random_world, section }
 
 const discounts: List<Percent?> = [none, 10]
 
@@ -227,40 +228,33 @@ fn ore_under(columns: [[Int]]) -> World {
 
 test "light waste doesn't use up the spare digging that a heavy block needs" {
   world = ore_under([[2], [1, 4], [1, 4], [2, 1, 4], [4, 4]])
-  expect yearly_ore(world, Capacities { digging: [10, 6], plant: [4] }) == [2, 4, 4, 4, 4]
+  expect plant_feed(world, Capacities { digging: [10, 6], plant: [4] }) == [2, 4, 4, 4, 4]
 }
 
 test "waste moves back together with the waste above it" {
   world = ore_under([[3, 4, 4], [1, 1, 2], [2, 3], [3], [3, 2], [2, 3]])
-  expect yearly_ore(world, Capacities { digging: [18, 6], plant: [4] }) == [3, 3, 3, 4, 4]
-}
-
-fn yearly_ore(world: World, capacities: Capacities) -> List<Int> {
-  blocks = planned(world, capacities)
-  List.filled_by(blocks.map(dug => dug.year).max() else 0, earlier => {
-    blocks.sum(dug => if dug.year == earlier + 1 and dug.row.is_ore() { dug.row.tonnes } else { 0 })
-  })
+  expect plant_feed(world, Capacities { digging: [18, 6], plant: [4] }) == [3, 3, 3, 4, 4]
 }
 
 test "a year that postponing empties takes a smaller cut" {
   world = section(["....", "..9.", ".9.."])
-  expect yearly_ore(world, Capacities { digging: [40], plant: [10] }) == [10, 10]
+  expect plant_feed(world, Capacities { digging: [40], plant: [10] }) == [10, 10]
 }
 
 test "waste moves back to a year with spare digging, to make room for ore" {
   world = section(["....", "....", "..99", ".9.9"])
-  expect yearly_ore(world, Capacities { digging: [50], plant: [30] }) == [0, 30, 10]
+  expect plant_feed(world, Capacities { digging: [50], plant: [30] }) == [0, 30, 10]
 }
 
 test "a thick bed goes before a thin one that the digging can't keep up with" {
   world = section(["...", "...", "99."] + List.filled(10, "..9"))
-  expect yearly_ore(World { ..world, angle: 90 }, Capacities { digging: [60], plant: [30] })
+  expect plant_feed(World { ..world, angle: 90 }, Capacities { digging: [60], plant: [30] })
     == [30, 30, 30, 30]
 }
 
 test "the thicker bed goes first even if neither can do more than keep up" {
   world = World { ..section(["....", "....", "999."] + List.filled(8, "...9")), angle: 90 }
-  expect yearly_ore(world, Capacities { digging: [110], plant: [80] }) == [80, 30]
+  expect plant_feed(world, Capacities { digging: [110], plant: [80] }) == [80, 30]
 }
 
 // Some columns that each have this many blocks of waste over this many of ore.
@@ -309,7 +303,7 @@ test "if either of two beds could go first and keep the plant full, the plan is 
     digging = plant + rng.below(10)
     if not [beds, beds.reversed()].any(order => keeps_up(order, digging, plant)) { continue }
     capacities = Capacities { digging: [10 * digging], plant: [10 * plant] }
-    fed = yearly_ore(with_upright_walls(beds), capacities)
+    fed = plant_feed(with_upright_walls(beds), capacities)
     for year in 1..fed.size {
       expect fed[..year].sum() / 10 >= year * plant - max(beds[0].cover, beds[1].cover)
     }
@@ -325,18 +319,20 @@ fn spotted_beds(edit rng: random.Rng, spot_count: Size) -> World {
     (1 + rng.below(width), 1 + rng.below(length), upper + rng.below(thickness))
   })
 
-  var rows = List<Row>()
-  for layer in 1..=lower + rng.below(3) {
-    for y in 1..=length {
-      for x in 1..=width {
-        is_barren = spots.any(spot => (spot.0, spot.1) == (x, y) and layer <= spot.2)
-        is_ore = layer >= lower or (upper <= layer < upper + thickness and not is_barren)
-        rows.push(Row { x, y, layer, tonnes: 10, percent: if is_ore { 30 } else { 0 } })
-      }
+  var world = flat_beds(
+    width,
+    length,
+    Layers { top: upper, bottom: upper + thickness - 1 },
+    Layers { top: lower, bottom: lower + rng.below(3) },
+  )
+
+  for edit row in world.rows {
+    if spots.any(((x, y, layer)) => (x, y) == (row.x, row.y) and row.layer <= layer) {
+      row.percent = 0
     }
   }
 
-  World { rows }
+  world
 }
 
 // The fewest blocks a year that keep the plant full, if the ore is taken in the order of the rows.
@@ -360,7 +356,7 @@ test "wherever an upper bed is barren, the plant is full if a plain sweep would 
     world = spotted_beds(edit rng, spot_count)
     plant = 2 + rng.below(8)
     digging = digging_for_sweep(world, plant) + 1
-    fed = yearly_ore(world, Capacities { digging: [10 * digging], plant: [10 * plant] })
+    fed = plant_feed(world, Capacities { digging: [10 * digging], plant: [10 * plant] })
     expect fed[..fed.size - 1].sum(ore => plant - ore / 10) < spot_count
   }
 }

@@ -1,8 +1,5 @@
 import random
-import ./worlds { World, random_world }
-
-// No block of a random world weighs more than 4 t.
-type Capacity = Int where 4 <= it <= 60
+import ./worlds { Capacity, World, random_world }
 
 test "a plan is always found, and keeps the rules as the model reads them" (
   seed: u64,

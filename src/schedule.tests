@@ -1,59 +1,55 @@
 import ./audit
-import ./pit
-import ./sequence
-import ./worlds { World, random_world, section }
+import ./helpers { first_order, yearly_tonnes }
+import ./worlds { Capacity, Layers, World, flat_beds, random_world, section }
 
-// The tonnes of ore and of waste in each year.
-fn yearly_tonnes(world: World, capacities: Capacities) -> List<(Int, Int)> {
+// The tonnes of ore and of waste in each year, once the first order is drafted and refined.
+fn scheduled(world: World, capacities: Capacities) -> List<(Int, Int)> {
   mine = world.mine()
-  order = sequence.digging_order(mine, pit.find(mine))
-  years = refine(mine, order, capacities, draft(mine, order, capacities)).years
-  List.filled_by(years.max() else 0, earlier => {
-    rows = world.rows.filter(row => years[row.index(mine)] == earlier + 1)
-    ore = rows.filter(row => row.is_ore()).sum(row => row.tonnes)
-    (ore, rows.sum(row => row.tonnes) - ore)
-  })
+  order = first_order(mine)
+  yearly_tonnes(world, mine, refine(mine, order, capacities, draft(mine, order, capacities)).years)
 }
 
 fn flat_bed() -> World { section(["........", ".999999."]) }
 
 test "a flat bed feeds the plant from the first year" {
-  expect yearly_tonnes(flat_bed(), Capacities { digging: [60, 40], plant: [20] })
+  expect scheduled(flat_bed(), Capacities { digging: [60, 40], plant: [20] })
     == [(20, 40), (20, 20), (20, 20)]
 }
 
 test "spare digging strips ahead, for years that have none to spare" {
-  expect yearly_tonnes(flat_bed(), Capacities { digging: [100, 20], plant: [20] })
+  expect scheduled(flat_bed(), Capacities { digging: [100, 20], plant: [20] })
     == [(20, 80), (20, 0), (20, 0)]
 }
 
 test "with digging to spare in every year, nothing is stripped early" {
-  expect yearly_tonnes(flat_bed(), Capacities { digging: [100], plant: [20] })
+  expect scheduled(flat_bed(), Capacities { digging: [100], plant: [20] })
     == [(20, 40), (20, 20), (20, 20)]
 }
 
 test "the mine strips while the plant is being built" {
-  expect yearly_tonnes(flat_bed(), Capacities { digging: [40], plant: [0, 0, 30] })
+  expect scheduled(flat_bed(), Capacities { digging: [40], plant: [0, 0, 30] })
     == [(0, 20), (0, 40), (30, 10), (30, 10)]
 }
 
 test "a lighter block fills the room that the next one can't" {
   var world = section(["987"])
   world.rows[2].tonnes = 5
-  expect yearly_tonnes(world, Capacities { digging: [99], plant: [15] }) == [(15, 0), (10, 0)]
+  expect scheduled(world, Capacities { digging: [99], plant: [15] }) == [(15, 0), (10, 0)]
 }
 
 test "an empty pit takes no years" {
-  expect yearly_tonnes(section(["..."]), Capacities { digging: [0], plant: [0] }).is_empty()
+  expect scheduled(section(["..."]), Capacities { digging: [0], plant: [0] }).is_empty()
 }
 
 test "a block that no later year can take is named" {
-  expect yearly_tonnes(flat_bed(), Capacities {
-    digging: [30, 9],
-    plant: [20],
-  }) fails BlockTooHeavy { name: Cell { x: 2, y: 1, layer: 2 }, limit: :digging, year: 2, .. }
+  expect scheduled(flat_bed(), Capacities { digging: [30, 9], plant: [20] }) fails BlockTooHeavy {
+    name: Cell { x: 2, y: 1, layer: 2 },
+    limit: :digging,
+    year: 2,
+    ..,
+  }
 
-  expect yearly_tonnes(flat_bed(), Capacities { digging: [30], plant: [9] }) fails BlockTooHeavy {
+  expect scheduled(flat_bed(), Capacities { digging: [30], plant: [9] }) fails BlockTooHeavy {
     limit: :plant,
     year: 1,
     ..,
@@ -63,10 +59,8 @@ test "a block that no later year can take is named" {
 test "a block that only the first year can take is dug then" {
   var world = section(["98"])
   world.rows[0].tonnes = 5
-  expect yearly_tonnes(world, Capacities { digging: [10, 5], plant: [10] }) == [(10, 0), (5, 0)]
+  expect scheduled(world, Capacities { digging: [10, 5], plant: [10] }) == [(10, 0), (5, 0)]
 }
-
-type Capacity = Int where 4 <= it <= 60
 
 test "postponing moves only waste, and only to later years" (
   seed: u64,
@@ -75,7 +69,7 @@ test "postponing moves only waste, and only to later years" (
 ) {
   mine = random_world(seed, 7, 6, 5).mine()
   capacities = Capacities { digging: [digging[0], digging[1]], plant: [plant] }
-  order = sequence.digging_order(mine, pit.find(mine))
+  order = first_order(mine)
   drafted = draft(mine, order, capacities)
   var years = copy drafted
   postpone_waste(mine, order, capacities, edit years)
@@ -94,7 +88,7 @@ test "in a draft, the plant is only short when the shovels are fully used, or in
   heaviest_block = 4000
   mine = random_world(seed, 7, 6, 5).mine()
   capacities = Capacities { digging: [digging], plant: [plant] }
-  order = sequence.digging_order(mine, pit.find(mine))
+  order = first_order(mine)
   years = draft(mine, order, capacities)
   for year in 1..(years.max() else 0) {
     dug = order.filter(block => years[block] == year).map(block => mine.blocks[block])
@@ -111,7 +105,7 @@ test "a refined schedule gets no ore later than its draft, and no waste could wa
   world = random_world(seed, 7, 4, 5)
   mine = world.mine()
   capacities = Capacities { digging: [digging[0], digging[1]], plant: [plant] }
-  order = sequence.digging_order(mine, pit.find(mine))
+  order = first_order(mine)
   drafted = draft(mine, order, capacities)
   years = refine(mine, order, capacities, drafted).years
   dug = world.rock().map(row => (row, years[row.index(mine)])).filter(((_, year)) => year > 0)
@@ -129,25 +123,15 @@ test "a refined schedule gets no ore later than its draft, and no waste could wa
   }
 }
 
-// Deep cuts take more than a year here, so a short year has much waste that could wait.
-fn two_flat_beds() -> World {
-  var rows = List<worlds.Row>()
-  for layer in 1..=24 {
-    percent = if layer is 9..=10 | 20..=24 { 30 } else { 0 }
-    for y in 1..=24 {
-      for x in 1..=24 { rows.push(worlds.Row { x, y, layer, tonnes: 10, percent }) }
-    }
-  }
-
-  World { rows, angle: 55 }
-}
-
 type Offset = Int where 0 <= it < 20
 
 test "whatever the digging capacity, refining takes only a few rounds" (offset: Offset) {
   set_time_limit(120s)
-  mine = two_flat_beds().mine()
-  order = sequence.digging_order(mine, pit.find(mine))
+
+  // Deep cuts take more than a year here, so a short year has much waste that could wait.
+  beds = flat_beds(24, 24, Layers { top: 9, bottom: 10 }, Layers { top: 20, bottom: 24 })
+  mine = World { ..beds, angle: 55 }.mine()
+  order = first_order(mine)
   for blocks in 300 + 5 * offset..900 by 100 {
     capacities = Capacities { digging: [10 * blocks], plant: [1530] }
     expect refine(mine, order, capacities, draft(mine, order, capacities)).rounds <= 16
@@ -163,7 +147,7 @@ test "trading digs no ore later, and keeps the slope and the capacities" (
   capacities = Capacities { digging: [digging], plant: [plant] }
 
   // By layers, much ore waits for waste that it doesn't need.
-  order = sequence.digging_order(mine, pit.find(mine)).sorted()
+  order = first_order(mine).sorted()
   var before = draft(mine, order, capacities, block => block)
   postpone_waste(mine, order, capacities, edit before)
   after = feed.by_trading(mine, order, capacities, before)

@@ -1,3 +1,4 @@
+import ./helpers { first_order }
 import ./pit
 import ./worlds { Row, World, random_world, section }
 
@@ -67,7 +68,7 @@ test "by stage, the order has each block of the pit once, after its cover and al
   mine = world.mine()
   found = stages.find(mine)
   order = order_by_stage(mine, found)
-  expect order.sorted() == digging_order(mine, pit.find(mine)).sorted()
+  expect order.sorted() == first_order(mine).sorted()
   expect order.map(block => found.numbers[block]).is_sorted()
   for turn, block in order {
     mine.each_above(block, above => { expect order[..turn].has(above) })

@@ -24,7 +24,7 @@ test "stages 1 to n are the pit that's found afresh at stage n's price" (seed: u
   costs = if full_price < 50 {
     Economics { price: 0, mining_cost: 0.01, processing_cost: 0, recovery: 90, min_grade: 6 }
   } else {
-    worlds.usual_economics
+    worlds.low_costs
   }
 
   at_price = List.filled_by(21, step => {

@@ -1,7 +1,5 @@
-import ./pit
-import ./worlds { random_world }
-
-type Capacity = Int where 4 <= it <= 30
+import ./helpers { first_order }
+import ./worlds { Capacity, random_world }
 
 test "the same blocks are dug, and ore comes no later on average than in the first order" (
   seed: u64,
@@ -12,7 +10,7 @@ test "the same blocks are dug, and ore comes no later on average than in the fir
   world = random_world(seed, 7, 4, 5)
   mine = world.mine()
   capacities = Capacities { digging: [first_year[0], digging], plant: [first_year[1], plant] }
-  order = sequence.digging_order(mine, pit.find(mine))
+  order = first_order(mine)
   first = schedule.refine(mine, order, capacities, schedule.draft(mine, order, capacities)).years
   best = best_fed(mine, order, capacities)
   expect best.map(year => year > 0) == first.map(year => year > 0)

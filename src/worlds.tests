@@ -59,14 +59,33 @@ pub fn random_world(seed: u64, width: Int, length: Int, layers: Int) -> World {
   }
 }
 
+// Tonnes a year that can take any block of a random world, since none weighs more than 4 t.
+pub type Capacity = Int where 4 <= it <= 60
+
+// Both ends are included.
+pub data Layers { top: Int, bottom: Int }
+
+// Two beds of 30% ore in 10 t blocks. The grid ends with the lower one.
+pub fn flat_beds(width: Int, length: Int, upper: Layers, lower: Layers) -> World {
+  var rows = List<Row>()
+  for layer in 1..=lower.bottom {
+    percent = if upper.top <= layer <= upper.bottom or layer >= lower.top { 30 } else { 0 }
+    for y in 1..=length {
+      for x in 1..=width { rows.push(Row { x, y, layer, tonnes: 10, percent }) }
+    }
+  }
+
+  World { rows }
+}
+
 pub fn World.csv(self) -> Text {
   lines = @rows.map(row => "{row.x},{row.y},{row.layer},{row.tonnes},{row.percent}\n")
   "x,y,layer,tonnes,grade\n" + lines.join("")
 }
 
-pub const usual_economics = Economics { price: 100, mining_cost: 1, processing_cost: 5 }
+pub const low_costs = Economics { price: 100, mining_cost: 1, processing_cost: 5 }
 
-pub fn World.mine(self, prices: Economics = usual_economics) -> Mine {
+pub fn World.mine(self, prices: Economics = low_costs) -> Mine {
   Mine(
     deposit.parse(@csv()),
     prices,
