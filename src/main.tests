@@ -7,15 +7,29 @@ import ./units
 
 const header = "x,y,layer,tonnes,grade\n"
 
-// These are the prices and sizes that `worlds` assumes.
-const prices = "--price 100 --mining-cost 1 --processing-cost 5"
-const usual = "--block-size 10x10x10 --slope 45 {prices}"
-const roomy = "{usual} --dig 1000 --plant 1000"
-const plain = "--block-size 10x10x10 --open-edges {prices} --no-maps"
+// Each command names its walls and its costs. The low costs are those that worlds.tests assumes.
+const sloping = "--block-size 10x10x10 --slope 45"
+const upright = "--block-size 10x10x10 --slope 90"
+const low_costs = "--price 100 --mining-cost 1 --processing-cost 5"
+const high_costs = "--price 100 --mining-cost 2 --processing-cost 10"
+
+// These are capacities that no test's pit fills.
+const ample = "--dig 1000 --plant 1000"
 
 fn with_tool(scene: fn()) {
   bed = section([".......", ".999..1"]).csv()
   scenarios.run(main, autostart: false, files: [("bed.csv", bed)], scene)
+}
+
+// For a test that needs some plan, and doesn't mind which.
+fn run_on_bed(options: Str) -> CommandResult {
+  run_command("bed.csv {sloping} {low_costs} {ample} {options}")
+}
+
+fn expect_report(blocks: Str, options: Str, report: Str) {
+  with_tool(() => {
+    expect run_command("- {options}", input: blocks) == CommandResult { stdout: report }
+  })
 }
 
 fn refusal(message: Str) -> CommandResult {
@@ -23,6 +37,7 @@ fn refusal(message: Str) -> CommandResult {
 }
 
 test "it prints each year's tonnages, and the ore left behind" with scenarios {
+  options = "{sloping} {low_costs} --open-edges --dig 30 --plant 0 --plant 20 --no-maps"
   expected = """
     The best pit has 8 blocks, takes 3 years and earns 220.00.
 
@@ -37,15 +52,14 @@ test "it prints each year's tonnages, and the ore left behind" with scenarios {
 
     """
   with_tool(() => {
-    result = run_command("bed.csv {usual} --open-edges --dig 30 --plant 0 --plant 20 --no-maps")
-    expect result == CommandResult { stdout: expected }
+    expect run_command("bed.csv {options}") == CommandResult { stdout: expected }
   })
 }
 
 test "the plant gets the ore that the first year uncovers" with scenarios {
   grades = [0, 0, 0, 25, 0, 25, 0, 25, 30]
   rows = List.filled_by(9, at => "{at % 3 + 1},1,{at / 3 + 1},10,{grades[at]}\n")
-  options = "--block-size 10x10x10 --slope 45 --price 200 --mining-cost 2 --processing-cost 10 "
+  options = "{sloping} --price 200 --mining-cost 2 --processing-cost 10 "
     + "--dig 30 --plant 30 --open-edges --no-maps"
   expected = """
     The best pit has 8 blocks, takes 3 years and earns 1,540.00.
@@ -59,15 +73,12 @@ test "the plant gets the ore that the first year uncovers" with scenarios {
     No ore is left behind.
 
     """
-  with_tool(() => {
-    expect run_command("- {options}", input: header + rows.join(""))
-      == CommandResult { stdout: expected }
-  })
+  expect_report(header + rows.join(""), options, expected)
 }
 
 test "the maps follow the tables" with scenarios {
   with_tool(() => {
-    report = run_command("bed.csv {roomy} --open-edges").stdout
+    report = run_on_bed("--open-edges").stdout
     expect report.contains("10.00\n\nMaps")
     expect report.ends_with("1  . 1*1*1*. . $\n   1       5\n")
   })
@@ -81,7 +92,7 @@ test "each option that can rule the pit out does" with scenarios {
     "--open-edges --protect 2..4,1",
   )
   with_tool(() => {
-    expect run_command("bed.csv {roomy} {option}").stdout.starts_with("No pit would make a profit")
+    expect run_on_bed("{option}").stdout.starts_with("No pit would make a profit")
   })
 }
 
@@ -93,7 +104,7 @@ test "without --open-edges, the walls stay inside the grid" with scenarios {
   })
 
   blocks = header + rows.join("")
-  options = "{usual} --dig 600 --plant 100"
+  options = "{sloping} {low_costs} --dig 600 --plant 100"
   expected = """
     The best pit has 6 blocks, takes 1 year and earns 1,900.00.
 
@@ -128,14 +139,12 @@ test "without --open-edges, the walls stay inside the grid" with scenarios {
        1
 
     """
-  with_tool(() => {
-    expect run_command("- {options}", input: blocks) == CommandResult { stdout: expected }
-  })
+  expect_report(blocks, options, expected)
 }
 
 test "rock below --min-grade is waste, and rock at that grade is ore" with scenarios {
   blocks = graded(["6 6 30", "6 6 10"], tonnes: 100)
-  options = "{plain} --slope 90 --dig 300 --plant 100 --min-grade 10"
+  options = "{upright} {low_costs} --open-edges --no-maps --dig 300 --plant 100 --min-grade 10"
   expected = """
     The best pit has 6 blocks, takes 2 years and earns 2,400.00.
 
@@ -147,14 +156,12 @@ test "rock below --min-grade is waste, and rock at that grade is ore" with scena
     No ore is left behind.
 
     """
-  with_tool(() => {
-    expect run_command("- {options}", input: blocks) == CommandResult { stdout: expected }
-  })
+  expect_report(blocks, options, expected)
 }
 
 test "ore that's too poor to dig is told from ore that's too costly to uncover" with scenarios {
   blocks = graded(["5.5 0", "0 7", "30 0"], tonnes: 100)
-  options = "{plain} --slope 90 --dig 300 --plant 100"
+  options = "{upright} {low_costs} --open-edges --no-maps --dig 300 --plant 100"
   expected = """
     The best pit has 1 block, takes 1 year and earns 2,400.00.
 
@@ -167,9 +174,7 @@ test "ore that's too poor to dig is told from ore that's too costly to uncover" 
     too poor to pay for its digging       1    100    5.50                 -50.00
 
     """
-  with_tool(() => {
-    expect run_command("- {options}", input: blocks) == CommandResult { stdout: expected }
-  })
+  expect_report(blocks, options, expected)
 }
 
 test "a heavy block, a gap, a stray area and a missing folder each stop the run" with scenarios {
@@ -181,7 +186,10 @@ test "a heavy block, a gap, a stray area and a missing folder each stop the run"
     (whole, "--plant 100 --out nowhere/plan.csv", 3, "nowhere"),
   )
   with_tool(() => {
-    result = run_command("- {plain} --slope 90 --dig 300 {options}", input: blocks)
+    result = run_command(
+      "- {upright} {low_costs} --open-edges --no-maps --dig 300 {options}",
+      input: blocks,
+    )
     expect Int(result.exit_code) == exit_code and result.stdout == ""
     expect result.stderr.contains(words)
   })
@@ -191,7 +199,7 @@ test "a pit that can't be scheduled exits with 1" with scenarios {
   message = "openpit: the pit can't be finished: the block at x 2, y 1, layer 2 weighs 10 t, "
     + "which is more than the plant capacity from year 1 on\n"
   with_tool(() => {
-    expect run_command("bed.csv {usual} --open-edges --dig 30 --plant 9")
+    expect run_command("bed.csv {sloping} {low_costs} --open-edges --dig 30 --plant 9")
       == CommandResult { exit_code: 1, stderr: message }
   })
 }
@@ -201,28 +209,30 @@ test "a pit that might be finished in some other order isn't called impossible" 
     "openpit: no way was found to finish the pit: the block at x 2, y 1, layer 2 weighs 10 t, "
       + "which is more than the digging capacity from year 2 on\n"
   with_tool(() => {
-    expect run_command("bed.csv {usual} --open-edges --dig 30 --dig 0 --plant 30")
+    expect run_command("bed.csv {sloping} {low_costs} --open-edges --dig 30 --dig 0 --plant 30")
       == CommandResult { exit_code: 1, stderr: message }
   })
 }
 
 test "a bad block model is refused, with the place of the mistake" with scenarios {
   with_tool(() => {
-    expect run_command("none.csv {roomy}") == refusal(`"none.csv": no such file or folder`)
-    expect run_command("- {roomy}", input: "{header}1,1,1,5,0\n1,1,1,5,0")
+    expect run_command("none.csv {sloping} {low_costs} {ample}")
+      == refusal(`"none.csv": no such file or folder`)
+    expect run_command("- {sloping} {low_costs} {ample}", input: "{header}1,1,1,5,0\n1,1,1,5,0")
       == refusal("-: the block at x 1, y 1, layer 1 is listed twice")
-    expect run_command("- {roomy}", input: "{header}1,1,1,5,120")
+    expect run_command("- {sloping} {low_costs} {ample}", input: "{header}1,1,1,5,120")
       == refusal("-: grade: must be from 0 to 100, on line 2")
   })
 }
 
 test "a bad option is refused" with scenarios {
   with_tool(() => {
-    expect run_command("bed.csv {usual} --plant 5") == refusal("--dig: is required (see --help)")
-    expect run_command("bed.csv {roomy} --protect 250..300,1")
+    expect run_command("bed.csv {sloping} {low_costs} --plant 5")
+      == refusal("--dig: is required (see --help)")
+    expect run_on_bed("--protect 250..300,1")
       == refusal("the protected area 250..300,1..1 covers none of the blocks")
     for option in ["--slope 30", "--dig -1", "--dig 1,000", "--protect 3", "--recovery 101"] {
-      expect run_command("bed.csv {roomy} {option}").exit_code == 2
+      expect run_on_bed("{option}").exit_code == 2
     }
   })
 }
@@ -230,7 +240,8 @@ test "a bad option is refused" with scenarios {
 test "--out saves exact numbers, in the block model's coordinates" with scenarios {
   with_tool(() => {
     blocks = "{header}-4,70,0,10.125,0.5\n-4,70,1,0,0\n-4,70,2,20,30.25\n"
-    expect run_command("- {roomy} --open-edges -o plan.csv", input: blocks).exit_code == 0
+    command = "- {sloping} {low_costs} {ample} --open-edges -o plan.csv"
+    expect run_command(command, input: blocks).exit_code == 0
     expect read_file("plan.csv")
       == "year,x,y,layer,kind,tonnes,grade,profit\n"
         + "1,-4,70,0,waste,10.125,0.5,-10.13\n"
@@ -240,16 +251,15 @@ test "--out saves exact numbers, in the block model's coordinates" with scenario
 
 test "--out never replaces the block model, and a failure to save exits with 3" with scenarios {
   with_tool(() => {
-    expect run_command("bed.csv {roomy} -o ./bed.csv")
-      == refusal("--out would overwrite the block model")
-    expect run_command("bed.csv {roomy} -o nowhere/plan.csv").exit_code == 3
+    expect run_on_bed("-o ./bed.csv") == refusal("--out would overwrite the block model")
+    expect run_on_bed("-o nowhere/plan.csv").exit_code == 3
   })
 }
 
 test "--out doesn't replace a block model that comes on standard input" with scenarios {
   with_tool(() => {
     bed = read_file("bed.csv") else panic("every test has it")
-    expect run_command("- {roomy} -o bed.csv", input: bed)
+    expect run_command("- {sloping} {low_costs} {ample} -o bed.csv", input: bed)
       == refusal("--out would overwrite the block model")
     expect read_file("bed.csv") == bed
   })
@@ -264,7 +274,7 @@ test "however the block model arrives, --out replaces any file but one that hold
     write_file("model.csv", blocks)
     write_file("copy.csv", blocks)
     write_file("other.csv", same_size)
-    result = run_command("{input} {roomy} -o {out}", input: blocks)
+    result = run_command("{input} {sloping} {low_costs} {ample} -o {out}", input: blocks)
     expect read_file("model.csv") == blocks and read_file("copy.csv") == blocks
     expect result.exit_code == if out == "other.csv" { 0 } else { 2 }
     expect (read_file("other.csv") == same_size) == (out != "other.csv")
@@ -273,7 +283,7 @@ test "however the block model arrives, --out replaces any file but one that hold
 
 test "--out doesn't replace a block model that was filtered on its way in" with scenarios {
   model = "\u{feff}grade,\"x\", y ,layer,tonnes,year\n30,1,1,1,100,2019\n20,2,1,1,100,2021\n"
-  options = "{plain} --slope 90 --dig 200 --plant 200"
+  options = "{upright} {low_costs} --open-edges --no-maps --dig 200 --plant 200"
   expected = """
     The best pit has 2 blocks, takes 1 year and earns 3,800.00.
 
@@ -315,8 +325,9 @@ test "--out spares a file just when the program could plan from it" (seed: u64) 
   input = each("-", "bed.csv")
   with_tool(() => {
     write_file("other.csv", text)
-    is_model = run_command("other.csv {roomy}").exit_code == 0
-    result = run_command("{input} {roomy} -o other.csv", input: graded(["0 30"]))
+    is_model = run_command("other.csv {sloping} {low_costs} {ample}").exit_code == 0
+    result =
+      run_command("{input} {sloping} {low_costs} {ample} -o other.csv", input: graded(["0 30"]))
     expect result.exit_code == if is_model { 2 } else { 0 }
     expect (read_file("other.csv") == text) == is_model
   })
@@ -335,14 +346,14 @@ test "a saved order is replaced, but not one whose header has been changed" with
   )
   with_tool(() => {
     write_file("plan.csv", text)
-    expect Int(run_command("bed.csv {roomy} -o plan.csv").exit_code) == exit_code
+    expect Int(run_on_bed("-o plan.csv").exit_code) == exit_code
     expect (read_file("plan.csv") == text) == (exit_code == 2)
   })
 }
 
 test "a saved order that a spreadsheet has saved again counts as a block model" with scenarios {
   resaved = "year,x,y,layer,kind,tonnes,grade,profit\r\n1,1,1,1,ore,100,30,2400.00\r\n"
-  command = "- {plain} --slope 90 --dig 300 --plant 100 --out plan.csv"
+  command = "- {upright} {low_costs} --open-edges --no-maps --dig 300 --plant 100 --out plan.csv"
   with_tool(() => {
     write_file("plan.csv", resaved)
     expect run_command(command, input: graded(["0 30"], tonnes: 100))
@@ -355,15 +366,14 @@ test "a block model is spared even if it's damaged, empty or not UTF-8" with sce
   rest = each("", "\n1,\"2\n", ",caf")
   with_tool(() => {
     write_file("old.csv", concat([header.trim(), rest, if rest == "" { [] } else { [0xe9] }]))
-    expect run_command("bed.csv {roomy} -o old.csv")
-      == refusal("--out would overwrite a block model")
+    expect run_on_bed("-o old.csv") == refusal("--out would overwrite a block model")
   })
 }
 
 test "whatever fails, the saved plan is the old one or the new one" with scenarios {
   with_tool(() => {
     write_file("plan.csv", "an earlier plan")
-    check_all_or_nothing("bed.csv {roomy} --open-edges -o plan.csv")
+    check_all_or_nothing("bed.csv {sloping} {low_costs} {ample} --open-edges -o plan.csv")
   })
 }
 
@@ -384,7 +394,7 @@ test "the saved plan can be dug row by row, and digs no block twice" (seed: u64)
   }
 
   with_tool(() => {
-    command = "- {usual} --open-edges --protect 2,2 --dig 20 --plant 9 -o plan.csv"
+    command = "- {sloping} {low_costs} --open-edges --protect 2,2 --dig 20 --plant 9 -o plan.csv"
     expect run_command(command, input: world.csv()).exit_code == 0
     saved = saved_blocks()
     expect saved.map(block => block.year).is_sorted()
@@ -436,7 +446,7 @@ test "wherever the grid begins, the plan is the same, and the table adds up its 
 
   top = world.rows.map(row => row.layer).min() else panic("a world has rows")
   edges = if world.has_open_edges { "--open-edges" } else { "" }
-  command = "- {usual} {edges} --dig 12 --plant 0 --plant 6 --no-maps -o plan.csv"
+  command = "- {sloping} {low_costs} {edges} --dig 12 --plant 0 --plant 6 --no-maps -o plan.csv"
   with_tool(() => {
     report = run_command("{command} --protect=1..2,4", input: world.csv()).stdout
     renumbered = report.replace("layers {top} to 4.", "layers {top + down} to {4 + down}.")
@@ -468,12 +478,9 @@ fn graded(columns: [Str], tonnes: Int = 10) -> Text {
   text
 }
 
-const costs = "--block-size 10x10x10 --open-edges --mining-cost 2 --processing-cost 10"
-const upright = "{costs} --slope 90 --price 100"
-
 test "the richer stage goes first, and the report says what that gains" with scenarios {
   blocks = graded(["15 0", "0 35"])
-  options = "{upright} --dig 20 --plant 10 --discount 10"
+  options = "{upright} {high_costs} --open-edges --dig 20 --plant 10 --discount 10"
   expected = """
     The best pit has 3 blocks, takes 2 years and earns 240.00.
     At 10.00% a year it is worth 215.70 today. In the usual order it would be worth 200.82.
@@ -509,14 +516,12 @@ test "the richer stage goes first, and the report says what that gains" with sce
        1
 
     """
-  with_tool(() => {
-    expect run_command("- {options}", input: blocks) == CommandResult { stdout: expected }
-  })
+  expect_report(blocks, options, expected)
 }
 
 test "at 0% nothing is worth more, so the usual order is kept" with scenarios {
   blocks = graded(["15 0", "0 35"])
-  options = "{upright} --dig 20 --plant 10 --discount 0 --no-maps"
+  options = "{upright} {high_costs} --open-edges --dig 20 --plant 10 --discount 0 --no-maps"
   expected = """
     The best pit has 3 blocks, takes 2 years and earns 240.00.
     At 0.00% a year it is worth 240.00 today. In the usual order it would be worth 240.00.
@@ -533,14 +538,12 @@ test "at 0% nothing is worth more, so the usual order is kept" with scenarios {
     No ore is left behind.
 
     """
-  with_tool(() => {
-    expect run_command("- {options}", input: blocks) == CommandResult { stdout: expected }
-  })
+  expect_report(blocks, options, expected)
 }
 
 test "the usual order is kept where stage by stage would be worth less" with scenarios {
   blocks = graded(["20 0 0 0 0", "0 0 0 0 40"])
-  options = "{upright} --dig 10 --plant 10 --discount 25 --no-maps"
+  options = "{upright} {high_costs} --open-edges --dig 10 --plant 10 --discount 25 --no-maps"
   expected = """
     The best pit has 6 blocks, takes 6 years and earns 280.00.
     At 25.00% a year it is worth 99.62 today. In the usual order it would be worth 99.62.
@@ -561,14 +564,12 @@ test "the usual order is kept where stage by stage would be worth less" with sce
     No ore is left behind.
 
     """
-  with_tool(() => {
-    expect run_command("- {options}", input: blocks) == CommandResult { stdout: expected }
-  })
+  expect_report(blocks, options, expected)
 }
 
 test "a plan can be worth less than nothing today" with scenarios {
   blocks = graded(["0 0 0 20.008"])
-  options = "{upright} --dig 10 --plant 10 --discount 100 --no-maps"
+  options = "{upright} {high_costs} --open-edges --dig 10 --plant 10 --discount 100 --no-maps"
   expected = """
     The best pit has 4 blocks, takes 4 years and earns 20.08.
     At 100.00% a year it is worth -12.49 today. In the usual order it would be worth -12.49.
@@ -587,15 +588,14 @@ test "a plan can be worth less than nothing today" with scenarios {
     No ore is left behind.
 
     """
-  with_tool(() => {
-    expect run_command("- {options}", input: blocks) == CommandResult { stdout: expected }
-  })
+  expect_report(blocks, options, expected)
 }
 
 test "stages go by all the other options, and an idle year is discounted too" with scenarios {
   blocks = graded(["0 30", "0 30", "14 0", "0 0", "0 0", "0 38", "0 0", "0 0", "19 0"])
-  options = "{costs} --slope 45 --price 133.33 --recovery 80 --dig 0 --dig 40 --plant 0 --plant 10 "
-    + "--protect 1..1,1..1 --discount 12.5 --no-maps"
+  options = "{sloping} --price 133.33 --mining-cost 2 --processing-cost 10 --recovery 80 "
+    + "--open-edges --dig 0 --dig 40 --plant 0 --plant 10 --protect 1..1,1..1 --discount 12.5 "
+    + "--no-maps"
   expected = """
     The best pit has 6 blocks, takes 4 years and earns 337.31.
     At 12.50% a year it is worth 254.39 today. In the usual order it would be worth 226.58.
@@ -617,14 +617,12 @@ test "stages go by all the other options, and an idle year is discounted too" wi
     needs protected ground removed       1     10   30.00                 199.99
 
     """
-  with_tool(() => {
-    expect run_command("- {options}", input: blocks) == CommandResult { stdout: expected }
-  })
+  expect_report(blocks, options, expected)
 }
 
 test "the plant stays full from one stage to the next" with scenarios {
   blocks = graded(["0 26 27", "16 17 0", "0 36 37"])
-  options = "{upright} --dig 30 --plant 20 --discount 8 --no-maps"
+  options = "{upright} {high_costs} --open-edges --dig 30 --plant 20 --discount 8 --no-maps"
   expected = """
     The best pit has 8 blocks, takes 3 years and earns 830.00.
     At 8.00% a year it is worth 738.11 today. In the usual order it would be worth 700.61.
@@ -643,14 +641,12 @@ test "the plant stays full from one stage to the next" with scenarios {
     No ore is left behind.
 
     """
-  with_tool(() => {
-    expect run_command("- {options}", input: blocks) == CommandResult { stdout: expected }
-  })
+  expect_report(blocks, options, expected)
 }
 
 test "if nothing is dug, a discount doesn't change the report" with scenarios {
   blocks = graded(["0 13"])
-  options = "{upright} --dig 20 --plant 10 --discount 10 --no-maps"
+  options = "{upright} {high_costs} --open-edges --dig 20 --plant 10 --discount 10 --no-maps"
   expected = """
     No pit would make a profit, so nothing is dug.
 
@@ -658,14 +654,12 @@ test "if nothing is dug, a discount doesn't change the report" with scenarios {
     too costly to uncover       1     10   13.00                  10.00
 
     """
-  with_tool(() => {
-    expect run_command("- {options}", input: blocks) == CommandResult { stdout: expected }
-  })
+  expect_report(blocks, options, expected)
 }
 
 test "with a discount, the saved order gives each block's stage, also when nothing is dug"
     with scenarios {
-  command = "- {upright} --dig 20 --plant 10 --discount 10 --out plan.csv"
+  command = "- {upright} {high_costs} --open-edges --dig 20 --plant 10 --discount 10 --out plan.csv"
   columns = "year,x,y,layer,kind,tonnes,grade,profit,stage\n"
   with_tool(() => {
     expect run_command(command, input: graded(["15 0", "0 35"])).exit_code == 0
@@ -685,7 +679,8 @@ data StagedBlock { year: Int, tonnes: Int, grade: Int, stage: Int }
 StagedBlock is csv.Csv
 
 test "the table of stages adds up the saved plan's rows" (seed: u64) with scenarios {
-  command = "- {usual} --open-edges --dig 12 --plant 6 --discount 10 --no-maps -o plan.csv"
+  command = "- {sloping} {low_costs} --open-edges "
+    + "--dig 12 --plant 6 --discount 10 --no-maps -o plan.csv"
   with_tool(() => {
     lines = run_command(command, input: random_world(seed, 6, 5, 4).csv()).stdout
       .lines()
@@ -710,18 +705,18 @@ test "the table of stages adds up the saved plan's rows" (seed: u64) with scenar
 test "a discount is from 0 to 100, with at most two decimal places" with scenarios {
   with_tool(() => {
     for rate in ["100.01", "-0.01", "-5", "7.125", "10%", "ten", "1e-3", "1,5", "nan", ""] {
-      result = run_command("bed.csv {roomy} --discount={rate}")
+      result = run_on_bed("--discount={rate}")
       expect result.exit_code == 2 and result.stdout == "" and result.stderr.contains("--discount")
     }
 
-    expect run_command("bed.csv {roomy} --discount 5 --discount 6").exit_code == 2
-    expect run_command("bed.csv {roomy} --open-edges --discount 0.01").stdout.contains("At 0.01% a")
+    expect run_on_bed("--discount 5 --discount 6").exit_code == 2
+    expect run_on_bed("--open-edges --discount 0.01").stdout.contains("At 0.01% a")
   })
 }
 
 test "a discount doesn't change how a run fails" with scenarios {
-  command =
-    "bed.csv {usual} --open-edges {each("--dig 30 --plant 9", "--dig 30 --dig 0 --plant 30")}"
+  capacities = each("--dig 30 --plant 9", "--dig 30 --dig 0 --plant 30")
+  command = "bed.csv {sloping} {low_costs} --open-edges {capacities}"
   with_tool(() => {
     expect run_command("{command} --discount 10") == run_command(command)
   })
@@ -729,7 +724,7 @@ test "a discount doesn't change how a run fails" with scenarios {
 
 test "a yearly cost adds a line and a column" with scenarios {
   blocks = graded(["15 0", "0 35"])
-  options = "{upright} --dig 20 --plant 10 --no-maps --yearly-cost 50"
+  options = "{upright} {high_costs} --open-edges --dig 20 --plant 10 --no-maps --yearly-cost 50"
   expected = """
     The best pit has 3 blocks, takes 2 years and earns 240.00.
     After a yearly cost of 50.00 it earns 140.00.
@@ -742,15 +737,13 @@ test "a yearly cost adds a line and a column" with scenarios {
     No ore is left behind.
 
     """
-  with_tool(() => {
-    expect run_command("- {options}", input: blocks) == CommandResult { stdout: expected }
-  })
+  expect_report(blocks, options, expected)
 }
 
 test "with a discount, it's the amount after the cost that's discounted" with scenarios {
   blocks = graded(["15 0", "0 35"])
-  options =
-    "{upright} --dig 20 --plant 10 " + "--no-maps --discount 10 --yearly-cost 50 --out plan.csv"
+  options = "{upright} {high_costs} --open-edges "
+    + "--dig 20 --plant 10 --no-maps --discount 10 --yearly-cost 50 --out plan.csv"
   expected = """
     The best pit has 3 blocks, takes 2 years and earns 240.00.
     After a yearly cost of 50.00 it earns 140.00.
@@ -771,15 +764,18 @@ test "with a discount, it's the amount after the cost that's discounted" with sc
   with_tool(() => {
     expect run_command("- {options}", input: blocks) == CommandResult { stdout: expected }
     saved = read_file("plan.csv") else panic("it was saved")
-    _ = run_command("- {upright} --dig 20 --plant 10 --discount 10 --out free.csv", input: blocks)
+    _ = run_command(
+      "- {upright} {high_costs} --open-edges --dig 20 --plant 10 --discount 10 --out free.csv",
+      input: blocks,
+    )
     expect read_file("free.csv") == saved
   })
 }
 
 test "idle years are charged too, and a loss still exits with 0" with scenarios {
   blocks = graded(["30 0", "20 0", "0 40"])
-  options = "{upright} --dig 0 --dig 10 --dig 0 --dig 10 --plant 10 --protect 3..3,1..1 "
-    + "--no-maps --yearly-cost 1000.25"
+  options = "{upright} {high_costs} --open-edges --dig 0 --dig 10 --dig 0 --dig 10 --plant 10 "
+    + "--protect 3..3,1..1 --no-maps --yearly-cost 1000.25"
   expected = """
     The best pit has 2 blocks, takes 4 years and earns 260.00.
     After a yearly cost of 1,000.25 it earns -3,741.00.
@@ -795,14 +791,13 @@ test "idle years are charged too, and a loss still exits with 0" with scenarios 
     under a protected area       1     10   40.00                 280.00
 
     """
-  with_tool(() => {
-    expect run_command("- {options}", input: blocks) == CommandResult { stdout: expected }
-  })
+  expect_report(blocks, options, expected)
 }
 
 test "a plan that pays before its yearly cost may not pay after it" with scenarios {
   blocks = graded(["0 30.01"])
-  options = "{upright} --dig 10 --plant 10 --no-maps --discount 100 --yearly-cost 70.01"
+  options = "{upright} {high_costs} --open-edges "
+    + "--dig 10 --plant 10 --no-maps --discount 100 --yearly-cost 70.01"
   expected = """
     The best pit has 2 blocks, takes 2 years and earns 160.10.
     After a yearly cost of 70.01 it earns 20.08.
@@ -820,14 +815,13 @@ test "a plan that pays before its yearly cost may not pay after it" with scenari
     No ore is left behind.
 
     """
-  with_tool(() => {
-    expect run_command("- {options}", input: blocks) == CommandResult { stdout: expected }
-  })
+  expect_report(blocks, options, expected)
 }
 
 test "both worths are after the cost of every year, from the first" with scenarios {
   blocks = graded(["0 26 27", "16 17 0", "0 36 37"])
-  options = "{upright} --dig 0 --dig 30 --plant 20 --no-maps --discount 8 --yearly-cost 99.99"
+  options = "{upright} {high_costs} --open-edges "
+    + "--dig 0 --dig 30 --plant 20 --no-maps --discount 8 --yearly-cost 99.99"
   expected = """
     The best pit has 8 blocks, takes 4 years and earns 830.00.
     After a yearly cost of 99.99 it earns 430.04.
@@ -848,14 +842,13 @@ test "both worths are after the cost of every year, from the first" with scenari
     No ore is left behind.
 
     """
-  with_tool(() => {
-    expect run_command("- {options}", input: blocks) == CommandResult { stdout: expected }
-  })
+  expect_report(blocks, options, expected)
 }
 
 test "a yearly cost of 0 is still shown" with scenarios {
   blocks = graded(["15 0", "0 35"])
-  options = "{upright} --dig 20 --plant 10 --no-maps --discount 10 --yearly-cost 0"
+  options = "{upright} {high_costs} --open-edges "
+    + "--dig 20 --plant 10 --no-maps --discount 10 --yearly-cost 0"
   expected = """
     The best pit has 3 blocks, takes 2 years and earns 240.00.
     After a yearly cost of 0.00 it earns 240.00.
@@ -873,14 +866,13 @@ test "a yearly cost of 0 is still shown" with scenarios {
     No ore is left behind.
 
     """
-  with_tool(() => {
-    expect run_command("- {options}", input: blocks) == CommandResult { stdout: expected }
-  })
+  expect_report(blocks, options, expected)
 }
 
 test "if nothing is dug, nothing is charged" with scenarios {
   blocks = graded(["0 13"])
-  options = "{upright} --dig 20 --plant 10 --no-maps --discount 10 --yearly-cost 1000000000"
+  options = "{upright} {high_costs} --open-edges "
+    + "--dig 20 --plant 10 --no-maps --discount 10 --yearly-cost 1000000000"
   expected = """
     No pit would make a profit, so nothing is dug.
 
@@ -888,21 +880,19 @@ test "if nothing is dug, nothing is charged" with scenarios {
     too costly to uncover       1     10   13.00                  10.00
 
     """
-  with_tool(() => {
-    expect run_command("- {options}", input: blocks) == CommandResult { stdout: expected }
-  })
+  expect_report(blocks, options, expected)
 }
 
 test "a yearly cost is from 0 to a billion, with at most two decimal places" with scenarios {
   with_tool(() => {
     for cost in ["1000000000.01", "-0.01", "-5", "7.125", "$5", "ten", "1e-3", "1,000", "nan", ""] {
-      result = run_command("bed.csv {roomy} --yearly-cost={cost}")
+      result = run_on_bed("--yearly-cost={cost}")
       expect result.exit_code == 2 and result.stdout == ""
       expect result.stderr.contains("--yearly-cost")
     }
 
-    expect run_command("bed.csv {roomy} --yearly-cost 5 --yearly-cost 6").exit_code == 2
-    expect run_command("bed.csv {roomy} --open-edges --yearly-cost 1000000000").stdout
+    expect run_on_bed("--yearly-cost 5 --yearly-cost 6").exit_code == 2
+    expect run_on_bed("--open-edges --yearly-cost 1000000000").stdout
       .contains("After a yearly cost of 1,000,000,000.00 it earns -999,999,780.00.")
   })
 }
@@ -911,7 +901,7 @@ test "a yearly cost is from 0 to a billion, with at most two decimal places" wit
 // only 66.20.
 test "the usual order is kept where the cost of an extra year outweighs the gain" with scenarios {
   blocks = graded(["0 0 40", "0 15 15"])
-  command = "- {upright} --dig 20 --plant 10 --discount 10 --no-maps"
+  command = "- {upright} {high_costs} --open-edges --dig 20 --plant 10 --discount 10 --no-maps"
   with_tool(() => {
     expect run_command("{command} --yearly-cost 10", input: blocks).stdout.lines()[..3] == [
       "The best pit has 6 blocks, takes 4 years and earns 280.00.",
@@ -931,8 +921,8 @@ type SmallCost = Int where 0 <= it <= 100
 
 test "the report charges each year of the saved plan once" (seed: u64, cost: SmallCost)
     with scenarios {
-  command = "- {usual} --open-edges --dig 0 --dig 12 --dig 0 --dig 12 --plant 6 --no-maps "
-    + "--yearly-cost {cost} {each("", "--discount 10")} -o plan.csv"
+  command = "- {sloping} {low_costs} --open-edges --dig 0 --dig 12 --dig 0 --dig 12 --plant 6 "
+    + "--no-maps --yearly-cost {cost} {each("", "--discount 10")} -o plan.csv"
   with_tool(() => {
     report = run_command(command, input: random_world(seed, 6, 3, 4).csv()).stdout
     saved = saved_blocks()
@@ -953,6 +943,7 @@ test "the report charges each year of the saved plan once" (seed: u64, cost: Sma
 test "a barren column doesn't leave the plant short" with scenarios {
   bed = "0 25 25 0 25"
   blocks = graded([bed, bed, bed, "0 0 0 0 25", bed], tonnes: 100)
+  options = "{sloping} {low_costs} --open-edges --no-maps --dig 600 --plant 300"
   expected = """
     The best pit has 25 blocks, takes 5 years and earns 23,500.00.
 
@@ -967,17 +958,14 @@ test "a barren column doesn't leave the plant short" with scenarios {
     No ore is left behind.
 
     """
-  with_tool(() => {
-    expect run_command("- {plain} --slope 45 --dig 600 --plant 300", input: blocks)
-      == CommandResult { stdout: expected }
-  })
+  expect_report(blocks, options, expected)
 }
 
 // The first order that's tried takes three years to dig this, and the usual one takes two.
 fn leased() -> Text { graded(["0 30 0 0", "0 30 20 30"], tonnes: 100) }
 
 test "the digging may end as soon as the usual plan does, but no sooner" with scenarios {
-  command = "- {plain} --slope 90 --plant 200 --dig 300"
+  command = "- {upright} {low_costs} --open-edges --no-maps --plant 200 --dig 300"
   expected = """
     The best pit has 6 blocks, takes 2 years and earns 8,400.00.
 
@@ -999,7 +987,8 @@ test "the digging may end as soon as the usual plan does, but no sooner" with sc
 }
 
 test "the plant may close as soon as the usual plan ends, also with a discount" with scenarios {
-  options = "--plant 200 --plant 200 --plant 0 --dig 300 --discount 10 --yearly-cost 100"
+  options = "{upright} {low_costs} --open-edges --no-maps "
+    + "--plant 200 --plant 200 --plant 0 --dig 300 --discount 10 --yearly-cost 100"
   expected = """
     The best pit has 6 blocks, takes 2 years and earns 8,400.00.
     After a yearly cost of 100.00 it earns 8,200.00.
@@ -1016,10 +1005,7 @@ test "the plant may close as soon as the usual plan ends, also with a discount" 
     No ore is left behind.
 
     """
-  with_tool(() => {
-    expect run_command("- {plain} --slope 90 {options}", input: leased())
-      == CommandResult { stdout: expected }
-  })
+  expect_report(leased(), options, expected)
 }
 
 test "the report says how many missing blocks were taken for air" with scenarios {
@@ -1044,13 +1030,14 @@ test "the report says how many missing blocks were taken for air" with scenarios
     """
   with_tool(() => {
     write_file("plan.csv", "year,x,y,layer,kind,tonnes,grade,profit\n1,1,1,1,ore,100,30,2400.00\n")
-    expect run_command("- {plain} --slope 90 {options}", input: blocks)
+    expect run_command("- {upright} {low_costs} --open-edges --no-maps {options}", input: blocks)
       == CommandResult { stdout: expected }
   })
 }
 
 test "it says so even if nothing is dug" with scenarios {
   blocks = "{header}1,1,-1,100,0\n1,1,0,100,0\n2,1,0,100,0\n"
+  options = "{upright} {low_costs} --open-edges --no-maps --dig 200 --plant 200"
   expected = """
     No pit would make a profit, so nothing is dug.
     Rows read: 3, in layers -1 to 0. Missing blocks taken for air: 1.
@@ -1060,7 +1047,7 @@ test "it says so even if nothing is dug" with scenarios {
     """
   with_tool(() => {
     write_file("plan.csv", "year,x,y,layer,kind,tonnes,grade,profit,stage\n")
-    expect run_command("- {plain} --slope 90 --dig 200 --plant 200 --out plan.csv", input: blocks)
+    expect run_command("- {options} --out plan.csv", input: blocks)
       == CommandResult { stdout: expected }
   })
 }
@@ -1081,7 +1068,10 @@ test "wherever a file is cut, it's refused or the report counts the gaps between
     "Rows read: {rows.size}, in layers {top} to {bottom}. Missing blocks taken for air: {gaps}."
   options = each("", "--discount 100 --yearly-cost 1000")
   with_tool(() => {
-    result = run_command("- {roomy} --open-edges {options}", input: worlds.World { rows }.csv())
+    result = run_command(
+      "- {sloping} {low_costs} {ample} --open-edges {options}",
+      input: worlds.World { rows }.csv(),
+    )
     if result.stderr.contains("is missing") { return }
     expect result.exit_code == 0 and result.stdout.count("Rows read") == min(gaps, 1)
     expect result.stdout.cut_text("\n\n").0.ends_with("\n{note}") == (gaps > 0)

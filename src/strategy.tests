@@ -64,7 +64,7 @@ fn keeps_up(beds: [Bed], digging: Int, plant: Int) -> Bool {
 }
 
 // Which cuts fill a year exactly is a packing problem, so the plan may lose one cut's cover to it.
-test "if either of two beds could go first and keep the plant full, the plan is within a cut of that" (
+test "if either bed could go first and keep the plant full, the plan is within a cut of that" (
   seed: u64,
 ) {
   var rng = random.new(seed)
