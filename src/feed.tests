@@ -1,9 +1,11 @@
 // These try rule 6 of NOTES.md on the plan that the user gets, as the slow model reads it.
 import random
+import server/scenarios
 import ./capacities { Yearly }
 import ./economics { Percent }
 import ./feed_audit
 import ./helpers { plant_feed }
+import ./main { expect_report, header, sloping }
 import ./plan
 import ./worlds { Row, World, random_world, section }
 
@@ -250,4 +252,24 @@ test "the largest capacity can go unused for ten thousand years" {
   world = section(["9".repeat(10_000)])
   capacities = Capacities { digging: [units.max_tonnes], plant: [10] }
   expect plan.make(world.mine(), capacities).years.max() == 10_000
+}
+
+test "the plant gets the ore that the first year uncovers" with scenarios {
+  grades = [0, 0, 0, 25, 0, 25, 0, 25, 30]
+  rows = List.filled_by(9, at => "{at % 3 + 1},1,{at / 3 + 1},10,{grades[at]}\n")
+  options = "{sloping} --price 200 --mining-cost 2 --processing-cost 10 "
+    + "--dig 30 --plant 30 --open-edges --no-maps"
+  expected = """
+    The best pit has 8 blocks, takes 3 years and earns 1,540.00.
+
+    Year   Dug t  Waste t  Ore t  P2O5 %    Profit  Digging used  Plant fed
+    1         30       20     10   25.00    340.00        100.0%      33.3%
+    2         20       10     10   25.00    360.00         66.7%      33.3%
+    3         30       10     20   27.50    840.00        100.0%      66.7%
+    Total     80       40     40   26.25  1,540.00
+
+    No ore is left behind.
+
+    """
+  expect_report(header + rows.join(""), options, expected)
 }

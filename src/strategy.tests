@@ -1,5 +1,7 @@
 import random
+import server/scenarios
 import ./helpers { first_order, plant_feed }
+import ./main { expect_report, graded, low_costs, sloping }
 import ./worlds { Capacity, Layers, Row, World, flat_beds, random_world, section }
 
 test "the same blocks are dug, and ore comes no later on average than in the first order" (
@@ -133,4 +135,25 @@ test "wherever an upper bed is barren, the plant is full if a plain sweep would 
     fed = plant_feed(world, Capacities { digging: [10 * digging], plant: [10 * plant] })
     expect fed[..fed.size - 1].sum(ore => plant - ore / 10) < spot_count
   }
+}
+
+test "a barren column doesn't leave the plant short" with scenarios {
+  bed = "0 25 25 0 25"
+  blocks = graded([bed, bed, bed, "0 0 0 0 25", bed], tonnes: 100)
+  options = "{sloping} {low_costs} --open-edges --no-maps --dig 600 --plant 300"
+  expected = """
+    The best pit has 25 blocks, takes 5 years and earns 23,500.00.
+
+    Year   Dug t  Waste t  Ore t  P2O5 %     Profit  Digging used  Plant fed
+    1        600      300    300   25.00   5,400.00        100.0%     100.0%
+    2        600      300    300   25.00   5,400.00        100.0%     100.0%
+    3        600      300    300   25.00   5,400.00        100.0%     100.0%
+    4        600      300    300   25.00   5,400.00        100.0%     100.0%
+    5        100        0    100   25.00   1,900.00         16.7%      33.3%
+    Total  2,500    1,200  1,300   25.00  23,500.00
+
+    No ore is left behind.
+
+    """
+  expect_report(blocks, options, expected)
 }
