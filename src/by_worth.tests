@@ -4,7 +4,7 @@ import ./plan
 import ./stages
 import ./worlds { Row, World, section }
 
-// A bed that gets richer as it dips, so that the usual order digs the poorest ore first.
+// A bed that gets richer as it dips, so that the first order digs the poorest ore first.
 fn dipping_bed(edit rng: random.Rng) -> World {
   var world = section(List.filled(9, ".".repeat(60)))
   (dip, thickness) = (10 + rng.below(20), 2 + rng.below(2))

@@ -1,4 +1,4 @@
-// These try rule 6 of NOTES.md on the plan that the user gets, as the slow model reads it.
+// Most of these try rule 6 of NOTES.md on the plan that the user gets, as the slow model reads it.
 import random
 import server/scenarios
 import ./capacities { Yearly }

@@ -63,7 +63,7 @@ test "each option that can rule the pit out does" with scenarios {
     "--open-edges --protect 2..4,1",
   )
   with_tool(() => {
-    expect run_on_bed("{option}").stdout.starts_with("No pit would make a profit")
+    expect run_on_bed(option).stdout.starts_with("No pit would make a profit")
   })
 }
 
@@ -185,7 +185,7 @@ test "a bad option is refused" with scenarios {
     expect run_on_bed("--protect 250..300,1")
       == refusal("the protected area 250..300,1..1 covers none of the blocks")
     for option in ["--slope 30", "--dig -1", "--dig 1,000", "--protect 3", "--recovery 101"] {
-      expect run_on_bed("{option}").exit_code == 2
+      expect run_on_bed(option).exit_code == 2
     }
   })
 }

@@ -71,19 +71,43 @@ test "--out doesn't replace a block model that comes on standard input" with sce
   })
 }
 
-test "however the block model arrives, --out replaces any file but one that holds it" (seed: u64)
+test "however the input arrives, --out tells a copy of it from other files of its size" (seed: u64)
     with scenarios {
   blocks = random_world(seed, 3, 2, 3).csv()
-  same_size = blocks.upper_ascii()
-  (input, out) = (each("-", "model.csv", "copy.csv"), each("model.csv", "./copy.csv", "other.csv"))
+  other_model = blocks.replace("x,y,", "y,x,")
+  not_a_model = blocks.upper_ascii()  // A block model's columns are in lowercase.
+  input = each("-", "model.csv", "copy.csv")
+  (out, spared) = each(
+    ("model.csv", "the block model"),
+    ("./copy.csv", "the block model"),
+    ("other.csv", "a block model"),
+    ("capitals.csv", ""),
+  )
   with_tool(() => {
     write_file("model.csv", blocks)
     write_file("copy.csv", blocks)
-    write_file("other.csv", same_size)
+    write_file("other.csv", other_model)
+    write_file("capitals.csv", not_a_model)
     result = run_command("{input} {sloping} {low_costs} {ample} -o {out}", input: blocks)
+    expect if spared == "" {
+      result.exit_code == 0
+    } else {
+      result == refusal("--out would overwrite {spared}")
+    }
+
     expect read_file("model.csv") == blocks and read_file("copy.csv") == blocks
-    expect result.exit_code == if out == "other.csv" { 0 } else { 2 }
-    expect (read_file("other.csv") == same_size) == (out != "other.csv")
+    expect read_file("other.csv") == other_model
+    expect (read_file("capitals.csv") == not_a_model) == (out != "capitals.csv")
+  })
+}
+
+test "a saved order is spared if it's this run's input" with scenarios {
+  saved = "year,x,y,layer,kind,tonnes,grade,profit\n1,1,1,1,ore,100,30,2400.00\n"
+  command = "{each("-", "plan.csv")} {sloping} {low_costs} {ample} -o plan.csv"
+  with_tool(() => {
+    write_file("plan.csv", saved)
+    expect run_command(command, input: saved) == refusal("--out would overwrite the block model")
+    expect read_file("plan.csv") == saved
   })
 }
 

@@ -6,7 +6,7 @@ import ./main {
 }
 import ./worlds { Row, World, random_world }
 
-test "it prints each year's tonnages, and the ore left behind" with scenarios {
+test "the report has each year's tonnages, and the ore left behind" with scenarios {
   options = "{sloping} {low_costs} --open-edges --dig 30 --plant 0 --plant 20 --no-maps"
   expected = """
     The best pit has 8 blocks, takes 3 years and earns 220.00.
@@ -125,7 +125,7 @@ test "the report says how many missing blocks were taken for air" with scenarios
   })
 }
 
-test "it says so even if nothing is dug" with scenarios {
+test "the missing blocks are counted even if nothing is dug" with scenarios {
   blocks = "{header}1,1,-1,100,0\n1,1,0,100,0\n2,1,0,100,0\n"
   options = "{upright} {low_costs} --open-edges --no-maps --dig 200 --plant 200"
   expected = """

@@ -21,7 +21,7 @@ test "half a cent rounds away from zero" {
 
 type Profit = Int where -economics.max_cents <= it <= economics.max_cents
 
-test "each year's worth is within half a cent of the ticket's formula" (
+test "each year's worth is within half a cent of its profit / (1 + rate / 100) ^ year" (
   profits: List<Profit>,
   rate: Percent,
 ) {
