@@ -1,24 +1,34 @@
 #!/bin/sh
-# Tries the built program, $PROGRAM, in an empty folder, and checks that README.md shows its output.
+# Tries the built program, $PROGRAM, in an empty folder: on README.md's examples, and on real files
+# and pipes.
 set -eu
 project=$(dirname "$0")/..
 
 "$PROGRAM" --help | grep -q usage
 
-cp "$project/examples/dipping-bed.csv" .
+# Each command in README.md runs as shown, and prints the lines that are shown after it.
+cp -R "$project/examples" .
+mkdir -p tmp
+ln -s "$PROGRAM" tmp/openpit
+awk '
+  /^```sh$/ { file = "example-" ++count ".sh"; next }
+  /^```text$/ { file = "example-" count ".shown"; next }
+  /^```$/ { file = "" }
+  file != "" { print > file }
+' "$project/README.md"
+for example in example-*.sh; do
+  sh -e "$example" > report.txt
+  [ -s "${example%.sh}.shown" ]
+  if grep -vxFf report.txt "${example%.sh}.shown"; then
+    echo "README.md shows those lines, but the report doesn't have them"
+    exit 1
+  fi
+done
+[ "$(wc -l < tmp/plan.csv)" -eq 448 ]
+
+cp examples/dipping-bed.csv .
 options="--block-size 25x25x10 --slope 35 --price 180 --recovery 80 --mining-cost 4
   --processing-cost 14 --dig 900000 --plant 300000 --protect 9..10,9..10"
-"$PROGRAM" dipping-bed.csv $options --out plan.csv > report.txt
-[ "$(wc -l < plan.csv)" -eq 448 ]
-"$PROGRAM" dipping-bed.csv $options --discount 10 >> report.txt
-"$PROGRAM" dipping-bed.csv $options --yearly-cost 500000 >> report.txt
-
-sed -n '/^The report begins/,/^\*\*The block model/s/^    //p' "$project/README.md" > shown.txt
-[ -s shown.txt ]
-if grep -vxFf report.txt shown.txt; then
-  echo "README.md shows those lines, but the report doesn't have them"
-  exit 1
-fi
 
 # A file that runs from the bottom up and is cut short still gives a plan, but says what it assumed.
 { head -n 1 dipping-bed.csv; tail -n +2 dipping-bed.csv | sort -t, -k3,3nr; } | head -n 1500 > cut.csv
