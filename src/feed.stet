@@ -140,11 +140,6 @@ fn waste_by_year(mine: Mine, order: [Int], years: [Int]) -> Map<Int, List<Int>> 
 }
 
 fn lightest_ore(mine: Mine, order: [Int]) -> Kilograms? {
-  order
-    .filter_map(block => if mine.blocks[block].kind is :ore {
-      mine.blocks[block].mass
-    } else {
-      none
-    })
-    .min()
+  ore = order.filter(block => mine.blocks[block].kind is :ore)
+  ore.map(block => mine.blocks[block].mass).min()
 }

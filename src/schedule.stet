@@ -109,6 +109,7 @@ pub fn draft(
   }
 }
 
+// With this, uncovered ore always goes first.
 pub fn same_rank(_block: Int) -> Int { 0 }
 
 fn fits(block: Block, capacities: Capacities, year: Int) -> Bool {
